@@ -1,0 +1,16 @@
+# Notes
+
+## Open questions
+- **Is a quaternion that isn't of length 1 a roll?** It's taken as one if its length is from 0.98 to 1.02, which allows for a rig that prints two decimals. Any other is a malformed line, since a damaged number would otherwise be tallied under some face. A rig that logs scaled integers needs converting first.
+- **Which way is up?** The rig's +z. A log from a rig whose y is up needs converting first.
+- **Should a malformed line stop the audit?** It doesn't. The other lines are audited, the report lists it, and the exit code is 1.
+- **What if two faces have the same number,** as on a d20 that's marked 0 to 9 twice? Each face has its own tally, and the test is of the faces, so a bias between the two is still found.
+- **What if two faces are equally near vertical, and within the limit?** The spec has that roll tallied, so it goes to the one that's defined first. It takes a limit of at least half the angle between two faces: 45 degrees for a d6, or about 20.9 for a d20.
+
+## Rules that must always hold
+1. No roll is lost or counted twice. Each is tallied under exactly one face or listed as too tilted, and the tallies add up to the rolls that weren't listed.
+2. A roll goes to the face that points most nearly up, or down if the die is read from the face that it rests on.
+3. A roll is listed as too tilted exactly when its best face is further from vertical than the limit.
+4. Every face number in the report is on the die.
+5. A malformed log line is reported by its line number, and never skipped or tallied.
+6. The statistic and the p-value are those of the printed counts, against a die whose faces are equally likely.
