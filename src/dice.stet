@@ -1,0 +1,85 @@
+// A die, and the file that defines one.
+import vectors
+import ./comments
+import ./geometry { Vector }
+
+const min_faces = 4
+const max_faces = 20
+
+// Which face gives a roll's result: the one on top, or the one that the die rests on.
+pub type Reading = up | down
+
+// `direction` points outward, in the die's own axes, and has a length of 1.
+pub data Face { number: Int, direction: Vector }
+
+// A face is known by its index in `faces`, since two may have the same number.
+pub type Die { pub readonly reading: Reading, pub readonly faces: List<Face> }
+  where min_faces <= faces.size <= max_faces
+
+pub type DefinitionError =
+  | unknown_line(line_number: Int)
+  | bad_face(line_number: Int)
+  | no_direction(line_number: Int)
+  | repeated_direction(line_number: Int)
+  | repeated_reading(line_number: Int)
+  | too_many_faces(line_number: Int)
+  | too_few_faces
+  | no_reading
+
+DefinitionError is Shown {
+  fn text(self) -> LogLine {
+    match self {
+      :unknown_line(n) => "line {n}: expected 'read up', 'read down' or 'face NUMBER X Y Z'"
+      :bad_face(n) => "line {n}: a face needs a whole number, and three numbers for its direction"
+      :no_direction(n) => "line {n}: a face's direction can't be 0 0 0"
+      :repeated_direction(n) => "line {n}: an earlier face points the same way"
+      :repeated_reading(n) => "line {n}: there's already a 'read' line"
+      :too_many_faces(n) => "line {n}: a die has at most {max_faces} faces"
+      :too_few_faces => "a die has at least {min_faces} faces"
+      :no_reading => "expected a line that says 'read up' or 'read down'"
+    }
+  }
+}
+
+fn parse_vector(x: Str, y: Str, z: Str) -> Vector? {
+  vectors.vec3(try x.to_float(), try y.to_float(), try z.to_float())
+}
+
+fn parse_face(values: [Str], line_number: Int) -> Face {
+  [digits, x, y, z] = values else fail DefinitionError.bad_face(line_number)
+  number = digits.to_int() else fail DefinitionError.bad_face(line_number)
+  vector = parse_vector(x, y, z) else fail DefinitionError.bad_face(line_number)
+  direction = geometry.unit_vector(vector) else fail DefinitionError.no_direction(line_number)
+  Face { number, direction }
+}
+
+pub fn parse(definition: Str) -> Die {
+  var stated_reading: Reading? = none, faces = List<Face>()
+  for index, line in definition.lines() {
+    line_number = index + 1
+    if comments.is_blank_or_comment(line) { continue }
+    words = line.words().list()
+    match words {
+      ["read", word] => {
+        if stated_reading is not none { fail DefinitionError.repeated_reading(line_number) }
+        stated_reading = Reading.from_name(word) else fail DefinitionError.unknown_line(line_number)
+      }
+      ["face", ..] => {
+        face = parse_face(words[1..], line_number)
+
+        // The later face could never come up, so a fair die would fail the test.
+        if faces.any(earlier => geometry.angle_between(earlier.direction, face.direction) == 0) {
+          fail DefinitionError.repeated_direction(line_number)
+        }
+
+        faces.push(face)
+        if faces.size > max_faces { fail DefinitionError.too_many_faces(line_number) }
+      }
+      else => fail DefinitionError.unknown_line(line_number)
+    }
+  }
+
+  reading = stated_reading else fail DefinitionError.no_reading
+  if faces.size < min_faces { fail DefinitionError.too_few_faces }
+  Die { reading, faces }
+}
