@@ -1,0 +1,77 @@
+import ./geometry { Vector }
+
+const wxyz = Format.quaternion(:wxyz)
+const zyx = Format.euler(:zyx, :moving, :degrees)
+const probe: Vector = vectors.vec3(1.0, 2.0, 3.0)
+
+// Whether the line is a roll that takes the probe to `expected`.
+fn moves_probe_to(line: Str, format: Format, expected: Vector) -> Bool {
+  :roll(orientation) = parse_line(line, format) else return false
+  (orientation.rotate(probe) - expected).length() < 1e-12
+}
+
+// A counterclockwise turn about one of the rig's axes, as a textbook gives it.
+fn turn(v: Vector, axis: u8, degrees: F64) -> Vector {
+  cos = degrees.to_radians().cos()
+  sin = degrees.to_radians().sin()
+  match axis {
+    'x' => vectors.vec3(v.x, cos * v.y - sin * v.z, sin * v.y + cos * v.z)
+    'y' => vectors.vec3(cos * v.x + sin * v.z, v.y, cos * v.z - sin * v.x)
+    else => vectors.vec3(cos * v.x - sin * v.y, sin * v.x + cos * v.y, v.z)
+  }
+}
+
+test "a quaternion is read in the named order, and normalized" {
+  line = each("0.71 0.71 0 0", "-.7,-.7, 0 ,0", "\t7.071e-1  +0.7071 0 -0 ")
+  expect moves_probe_to(line, wxyz, vectors.vec3(1.0, -3.0, 2.0))
+  expect moves_probe_to(line, :quaternion(:xyzw), vectors.vec3(2.0, 1.0, -3.0))
+}
+
+test "Euler angles are three turns in the named order" (first: i16, second: i16, third: i16) {
+  order = each(space.EulerOrder.all)
+  (a, b, c) = (F64(first) / 64.0, F64(second) / 64.0, F64(third) / 64.0)
+  unit = each(AngleUnit.all)
+  line = match unit {
+    :degrees => "{a} {b} {c}"
+    :radians => "{a.to_radians()} {b.to_radians()} {c.to_radians()}"
+  }
+
+  axes = order.name
+  about_fixed = turn(turn(turn(probe, axes[0], a), axes[1], b), axes[2], c)
+  about_moving = turn(turn(turn(probe, axes[2], c), axes[1], b), axes[0], a)
+  expect moves_probe_to(line, :euler(order, :fixed, unit), about_fixed)
+  expect moves_probe_to(line, :euler(order, :moving, unit), about_moving)
+}
+
+test "whole turns make no difference" {
+  expect moves_probe_to("360000000000090 0 -720", zyx, vectors.vec3(-2.0, 1.0, 3.0))
+}
+
+test "any finite angles give a rotation" {
+  angle = each("1.7e308", "-1e300", "1e17", "5e-324")
+  format = Format.euler(:zyx, :moving, each(AngleUnit.all))
+  expect parse_line("{angle} {angle} {angle}", format) is :roll(orientation)
+    and orientation.rotate(probe).length().is_near(probe.length(), 1e-12)
+}
+
+test "a quaternion's length has to be near 1" {
+  expect parse_line(each("0.98 0 0 0", "0 0 0 1.02"), wxyz) is :roll(_)
+  expect parse_line(each("0.979 0 0 0", "0 0 0 1.021", "0 0 0 0", "1e300 0 0 0"), wxyz)
+    == :malformed(:not_unit_length)
+}
+
+test parse_line {
+  "", wxyz                        => :blank_or_comment
+  "# batch 7", zyx                => :blank_or_comment
+  "1 0 0", wxyz                   => :malformed(:wrong_field_count(4, 3))
+  "1 0 0 0", zyx                  => :malformed(:wrong_field_count(3, 4))
+  "1,0,0,0,", wxyz                => :malformed(:wrong_field_count(4, 5))
+  "1,,0,0", wxyz                  => :malformed(:not_a_number(2))
+  "w,x,y,z", wxyz                 => :malformed(:not_a_number(1))
+  "#N/A,#N/A,#N/A", zyx           => :malformed(:not_a_number(1))
+  "0,5 0,5", zyx                  => :malformed(:not_a_number(2))
+  "0 0 nan", zyx                  => :malformed(:not_a_number(3))
+  "0 inf 0", zyx                  => :malformed(:not_a_number(2))
+  "1e999 0 0", zyx                => :malformed(:not_a_number(1))
+  [0xff, ' ', '0', ' ', '0'], zyx => :malformed(:not_a_number(1))
+}
