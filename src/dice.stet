@@ -1,13 +1,17 @@
-// A die, and the file that defines one.
+// A die, the face that it shows, and the file that defines one.
 import vectors
 import ./comments
-import ./geometry { Vector }
+import ./geometry { Angle, Orientation, Vector }
 
 const min_faces = 4
 const max_faces = 20
 
 // Which face gives a roll's result: the one on top, or the one that the die rests on.
-pub type Reading = up | down
+// `vertical_z` is which way that face points along the rig's z axis.
+pub table Reading | vertical_z: F64 {
+  up              | 1.0
+  down            | -1.0
+}
 
 // `direction` points outward, in the die's own axes, and has a length of 1.
 pub data Face { number: Int, direction: Vector }
@@ -15,6 +19,32 @@ pub data Face { number: Int, direction: Vector }
 // A face is known by its index in `faces`, since two may have the same number.
 pub type Die { pub readonly reading: Reading, pub readonly faces: List<Face> }
   where min_faces <= faces.size <= max_faces
+
+// The face that's nearest vertical after a roll, and how far from vertical it is.
+pub data Landing { face_index: Size, tilt: Angle }
+
+// The angle between a face and straight up, or straight down for a die that's read that way.
+pub fn Die.tilt_of(self, face: Face, orientation: Orientation) -> Angle {
+  vertical = vectors.vec3(0.0, 0.0, @reading.vertical_z)
+  geometry.angle_between(orientation.rotate(face.direction), vertical)
+}
+
+pub fn Die.landing(self, orientation: Orientation) -> Landing {
+  claim result.face_index < @faces.size
+  claim result.tilt == @tilt_of(@faces[result.face_index], orientation)
+  claim every face in @faces { result.tilt <= @tilt_of(face, orientation) }
+
+  // A tie goes to the face that's defined first.
+  claim every face in @faces[..result.face_index] { result.tilt < @tilt_of(face, orientation) }
+
+  var best = Landing { face_index: 0, tilt: @tilt_of(@faces[0], orientation) }
+  for face_index in 1..@faces.size {
+    tilt = @tilt_of(@faces[face_index], orientation)
+    if tilt < best.tilt { best = Landing { face_index, tilt } }
+  }
+
+  best
+}
 
 pub type DefinitionError =
   | unknown_line(line_number: Int)

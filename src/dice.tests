@@ -1,3 +1,6 @@
+import extra/space
+import ./samples { Shape }
+
 const three_faces = "read down\nface 1 1 1 1\nface 2 1 -1 -1\nface 3 -1 1 -1\n"
 
 fn fan_of_faces(count: Int) -> Text {
@@ -39,4 +42,43 @@ test "a mistake is refused with its line number" {
 test "a face needs a whole number and three finite ones" {
   line = each("face", "face 4 0 0", "face 4 0 0 1 1", "face 4.5 0 0 1", "face 4 0 nan 1")
   expect parse(three_faces + line) fails :bad_face(5)
+}
+
+test "the supplied dice have their shapes" {
+  shape = each(Shape.all)
+  faces = shape.die().faces
+  expect Set.of(faces.map(face => face.number)).size == shape.face_count == faces.size
+  for face in faces {
+    angles = faces.map(other => space.angle_between(face.direction, other.direction)).sorted()
+    expect angles[1].to_degrees().is_near(shape.neighbor_degrees, 1e-8)
+  }
+}
+
+// Past 20.9 degrees, another face of a d20 may be nearer.
+type SmallTilt = Int where 0 <= it <= 20
+
+test "a tipped die shows the same face, at exactly that tilt" (spin: i16, tilt: SmallTilt) {
+  die = each(Shape.all).die()
+  for face_index in 0..die.faces.size {
+    landing = die.landing(samples.showing(die, face_index, F64(spin), F64(tilt)))
+    expect landing.face_index == face_index
+    expect landing.tilt.units == tilt * 1_000_000_000
+  }
+}
+
+fn turned_about_x(degrees: F64) -> Orientation {
+  space.Quat.from_euler(:xyz, degrees.to_radians(), 0.0, 0.0)
+}
+
+test "an orientation turns the die, and not the rig" {
+  // A quarter turn about x brings +y, which is the 3, to the top, and the 4 to the bottom.
+  read_down = parse(Shape.d6.definition().replace("read up", "read down"))
+  expect Shape.d6.die().landing(turned_about_x(80.0)) == Landing { face_index: 2, tilt: 10 }
+  expect read_down.landing(turned_about_x(80.0)) == Landing { face_index: 3, tilt: 10 }
+}
+
+test "a die on its edge shows the face that's defined first" {
+  die = Shape.d6.die()
+  expect die.landing(turned_about_x(each(45.0, -45.0))) == Landing { face_index: 0, tilt: 45 }
+  expect die.landing(turned_about_x(135.0)) == Landing { face_index: 2, tilt: 45 }
 }

@@ -1,8 +1,11 @@
-// Directions, and the angles between them.
+// Directions, orientations and angles.
 import vectors
 import extra/space
 
 pub type Vector = vectors.Vec3<F64>
+
+// Takes the die's own axes to the rig's, in which +z is up.
+pub type Orientation = space.Quat<F64>
 
 // Angles are rounded to a billionth of a degree, and are exact from then on. That's far coarser
 // than the error in working one out, so a roll that's logged right at the limit isn't pushed over

@@ -2,9 +2,7 @@
 import vectors
 import extra/space
 import ./comments
-
-// Takes the die's own axes to the rig's.
-pub type Orientation = space.Quat<F64>
+import ./geometry { Orientation }
 
 // A quaternion that's cut to two decimals has a length within this much of 1. One that's further
 // off is damaged, and normalizing it would hide that.
