@@ -1,0 +1,58 @@
+import ./geometry
+import ./samples { Shape }
+
+fn roll(die: Die, face_index: Size, tilt: F64) -> Entry {
+  :roll(samples.showing(die, face_index, 33.0, tilt))
+}
+
+fn counts(audit: Audit) -> List<Int> { audit.tallies.values().map(tally => tally.count) }
+
+test "a roll at the limit is called, and one just above it is listed" {
+  die = Shape.d6.die()
+  var audit = Audit(die, 7.3)
+  audit.record(roll(die, 4, 7.3))
+  audit.record(roll(die, 4, 7.300000001))
+  expect counts(audit) == [0, 0, 0, 0, 1, 0]
+  expect audit.tilted == [TiltedRoll { line_number: 2, number: 5, tilt: 7.300000001 }]
+}
+
+test "faces with the same number have their own tallies" {
+  die = dice.parse("read up\nface 1 0 0 1\nface 2 0 1 0\nface 1 0 0 -1\nface 2 0 -1 0")
+  var audit = Audit(die, 0)
+  for face_index in [0, 2, 2] { audit.record(roll(die, face_index, 0.0)) }
+  expect counts(audit) == [1, 0, 2, 0]
+}
+
+// Up to here, a tipped die of any shape still shows the same face.
+type SmallTilt = Int where 0 <= it <= 20
+type Line = tipped(face: u8, tilt: SmallTilt) | damaged | blank
+
+test "an audit agrees with how its rolls were made" (
+  shape: Shape,
+  limit: SmallTilt,
+  lines: List<Line>,
+) {
+  die = shape.die()
+  var audit = Audit(die, geometry.Degrees.units(limit * 1_000_000_000))
+  var expected_counts = List.filled(shape.face_count, 0)
+  var tilted_lines = List<Int>(), malformed_lines = List<Int>()
+  for index, line in lines {
+    match line {
+      :tipped(face, tilt) => {
+        face_index = Int(face) % shape.face_count
+        audit.record(roll(die, face_index, F64(tilt)))
+        if tilt > limit { tilted_lines.push(index + 1) } else { expected_counts[face_index] += 1 }
+      }
+      :damaged => {
+        audit.record(:malformed(:not_unit_length))
+        malformed_lines.push(index + 1)
+      }
+      :blank => audit.record(:blank_or_comment)
+    }
+  }
+
+  expect counts(audit) == expected_counts
+  expect audit.called_count() == expected_counts.sum()
+  expect audit.tilted.map(tilted => tilted.line_number) == tilted_lines
+  expect audit.malformed.map(malformed => malformed.line_number) == malformed_lines
+}
