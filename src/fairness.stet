@@ -1,0 +1,43 @@
+// Pearson's chi-square test against a die whose faces are equally likely.
+
+// By the usual rule of thumb, the p-value is unreliable if a face expects fewer rolls than this.
+pub const min_expected_count = 5
+
+pub data ChiSquareTest { statistic: F64, degrees_of_freedom: Int, p_value: F64 }
+
+// Returns the chance that a chi-square variable is at least `statistic`.
+//
+// That's the regularized upper incomplete gamma function Q(a, x), where a is half the degrees of
+// freedom and x is half the statistic. It's a finite sum, since Q(a + 1, x) is Q(a, x) plus
+// x^a e^-x / gamma(a + 1), starting from Q(1/2, x) = erfc(sqrt(x)) or Q(1, x) = e^-x. No term is
+// negative, so a tiny p-value keeps its digits.
+fn upper_tail(statistic: F64, degrees_of_freedom: Int) -> F64 {
+  require degrees_of_freedom >= 1
+
+  x = statistic / 2.0
+  (first, start) = if degrees_of_freedom % 2 == 1 { (1, x.sqrt().erfc()) } else { (2, (-x).exp()) }
+  var tail = start
+  for twice_a in first..degrees_of_freedom by 2 {
+    a = F64(twice_a) / 2.0
+    tail += (a * x.ln() - x - (a + 1.0).ln_gamma()).exp()
+  }
+
+  tail
+}
+
+// Takes a count for each face, including those that never came up. Returns none if all are 0.
+pub fn chi_square_test(counts: [Int]) -> ChiSquareTest? {
+  require counts.size >= 2
+
+  total = counts.sum()
+  if total == 0 { return none }
+
+  expected = F64(total) / F64(counts.size)
+  statistic = counts.sum(count => (F64(count) - expected).powi(2)) / expected
+  degrees_of_freedom = counts.size - 1
+  ChiSquareTest {
+    statistic,
+    degrees_of_freedom,
+    p_value: upper_tail(statistic, degrees_of_freedom),
+  }
+}
