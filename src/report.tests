@@ -1,0 +1,74 @@
+import ./samples { Shape }
+
+// An audit of a d4, with this many flat rolls of each face.
+fn d4_audit(counts: [Int]) -> Audit {
+  die = Shape.d4.die()
+  var audit = Audit(die, 2.5)
+  for face_index, count in counts {
+    for _ in 0..count {
+      audit.record(:roll(samples.showing(die, face_index, 0.0, 0.0)))
+    }
+  }
+
+  audit
+}
+
+fn report_of(audit: Audit) -> Text {
+  var report = List<u8>()
+  write(audit, piece => report.extend(piece))
+  report.utf8_lossy()
+}
+
+test "a report has the counts, the test and both lists" {
+  var audit = d4_audit([10, 0, 5, 5])
+  audit.record(:roll(samples.showing(audit.die, 1, 0.0, 31.41592)))
+  audit.record(:malformed(:not_a_number(2)))
+  audit.record(:malformed(:not_unit_length))
+  expect report_of(audit) == """
+    Rolls: 21
+    Called: 20
+
+    Face  Count
+       1     10
+       2      0
+       3      5
+       4      5
+
+    Chi-square: 10.000
+    Degrees of freedom: 3
+    p-value: 0.01857
+
+    Too tilted to call (above 2.5 degrees): 1
+      line 21: 31.416 degrees from face 2
+    Malformed lines: 2
+      line 22: field 2 isn't a finite number
+      line 23: the quaternion's length isn't within 0.02 of 1
+
+    """
+}
+
+test "a small batch gets a warning, and an empty one gets no test" {
+  expect report_of(d4_audit([5, 5, 5, 4])).contains("With fewer than 20 called rolls")
+  expect fairness_text(d4_audit([])) == "No rolls were called, so there's nothing to test.\n"
+}
+
+test p_value_text {
+  1.0         => "1"
+  0.049996    => "0.05"
+  0.00012346  => "0.0001235"
+  1.23456e-20 => "1.235e-20"
+  0.0         => "below 1e-300"
+}
+
+test printed_tilt {
+  10.0005, 10      => 10.001
+  10.0004, 10      => 10.0004
+  10.000000001, 10 => 10.000000001
+  10.0004, 9       => 10
+}
+
+test degrees_text {
+  0    => "0"
+  100  => "100"
+  2.50 => "2.5"
+}
