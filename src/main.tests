@@ -1,0 +1,106 @@
+// These tests run the real main on a simulated machine.
+import server/scenarios { CommandResult, run_command }
+import ./samples { Shape }
+
+fn with_tool(scene: fn()) {
+  scenarios.run(main, autostart: false, () => {
+    scenarios.write_file("d6.die", Shape.d6.definition())
+    scene()
+  })
+}
+
+fn refusal(message: Str) -> CommandResult {
+  CommandResult { exit_code: 2, stderr: "die-audit: {message}\n" }
+}
+
+test "a log with every kind of line" with scenarios {
+  with_tool(() => {
+    scenarios.write_file(
+      "log",
+      "\u{feff}# batch 7\r\n1,0,0,0\r\n\r\n0 1 0 0\n0.7 0.7\n0.966 0.259 0 0\n0.5 0.5 0.5 0.5",
+    )
+    expect run_command("d6.die log --tilt-limit 5 --quaternion wxyz") == CommandResult {
+      exit_code: 1,
+      stderr: "die-audit: the report lists malformed lines, starting at line 5\n",
+      stdout: """
+        Rolls: 4
+        Called: 3
+
+        Face  Count
+           1      1
+           2      0
+           3      1
+           4      0
+           5      0
+           6      1
+
+        Chi-square: 3.000
+        Degrees of freedom: 5
+        p-value: 0.7
+        With fewer than 30 called rolls, this p-value is only rough.
+
+        Too tilted to call (above 5 degrees): 1
+          line 6: 30.018 degrees from face 1
+        Malformed lines: 1
+          line 5: expected 4 fields, but found 2
+
+        """,
+    }
+  })
+}
+
+test "the options decide what a line means" with scenarios {
+  with_tool(() => {
+    for (options, line, face) in [
+      ("--quaternion wxyz", "1 0 0 0", 1),
+      ("--quaternion xyzw", "1 0 0 0", 6),
+      ("--euler xyz", "90 90 0", 3),
+      ("--euler xyz --fixed-axes", "90 90 0", 5),
+      ("--euler yxz", "90 90 0", 5),
+      ("--euler xyz --radians", "-1.57 0 0", 4),
+    ] {
+      outcome = run_command("d6.die - --tilt-limit 1 {options}", input: line)
+      expect outcome.exit_code == 0 and outcome.stderr == ""
+      expect outcome.stdout.contains("\n   {face}      1\n")
+    }
+  })
+}
+
+test "an empty log has no test" with scenarios {
+  with_tool(() => {
+    outcome = run_command("d6.die - --tilt-limit 1 --euler zyx")
+    expect outcome.exit_code == 0 and outcome.stdout.contains("nothing to test")
+  })
+}
+
+test "a wrong command line is refused" with scenarios {
+  with_tool(() => {
+    expect run_command("d6.die - --euler zyx") == refusal("--tilt-limit is needed (see --help)")
+    for limit in ["-1", "180.1"] {
+      expect run_command("d6.die - --tilt-limit {limit} --euler zyx")
+        == refusal("--tilt-limit must be 0 to 180 (see --help)")
+    }
+
+    for formats in ["", "--euler zyx --quaternion wxyz"] {
+      expect run_command("d6.die - --tilt-limit 5 {formats}")
+        == refusal("exactly one of --quaternion and --euler is needed (see --help)")
+    }
+
+    for flag in ["--radians", "--fixed-axes"] {
+      expect run_command("d6.die - --tilt-limit 5 --quaternion wxyz {flag}")
+        == refusal("--fixed-axes and --radians only go with --euler (see --help)")
+    }
+  })
+}
+
+test "a missing file or a wrong definition gives no report" with scenarios {
+  with_tool(() => {
+    scenarios.write_file("bad.die", "read up\nface 1 0 0 0\n")
+    expect run_command("bad.die - --tilt-limit 5 --euler zyx")
+      == refusal("bad.die: line 2: a face's direction can't be 0 0 0")
+    for files in ["gone -", "d6.die gone"] {
+      expect run_command("{files} --tilt-limit 5 --euler zyx")
+        == refusal(`"gone": no such file or folder`)
+    }
+  })
+}
