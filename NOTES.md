@@ -14,3 +14,14 @@
 4. Every face number in the report is on the die.
 5. A malformed log line is reported by its line number, and never skipped or tallied.
 6. The statistic and the p-value are those of the printed counts, against a die whose faces are equally likely.
+
+## Other rules
+- Counts are printed in the order that the faces are defined, including those that never came up.
+- A printed number may be any whole number, including 0 or a negative one.
+- A definition is refused if two faces point the same way, or if it doesn't say how the die is read.
+- The tilt limit is from 0 to 180 degrees, with at most nine decimals.
+- A tilt is printed to three decimals, or in full if it would then seem to be within the limit.
+- Line numbers count blank lines and comments. A header row is malformed unless it's made a comment, and so are `#N/A`, `nan`, `inf` and an empty field.
+- Lines end with LF or CR LF. A log that uses CR alone is one malformed line.
+- With fewer than five called rolls for each face on average, the p-value comes with a warning. With none there's no test, which isn't an error.
+- A p-value is printed to four significant digits, or as "below 1e-300".
