@@ -22,6 +22,6 @@
 - The tilt limit is from 0 to 180 degrees, with at most nine decimals.
 - A tilt is printed to three decimals, or in full if it would then seem to be within the limit.
 - Line numbers count blank lines and comments. A header row is malformed unless it's made a comment, and so are `#N/A`, `nan`, `inf` and an empty field.
-- Lines end with LF or CR LF. A log that uses CR alone is one malformed line.
+- Lines end with LF or CR LF. CR alone doesn't end one, so a log of several rolls that uses it is one malformed line.
 - With fewer than five called rolls for each face on average, the p-value comes with a warning. With none there's no test, which isn't an error.
 - A p-value is printed to four significant digits, or as "below 1e-300".
