@@ -8,6 +8,9 @@ import ./geometry { Orientation }
 // off is damaged, and normalizing it would hide that.
 const length_tolerance = 0.02
 
+// Keeps the error in working out a length from pushing one that's right at the tolerance over it.
+const rounding_allowance = 1e-12
+
 pub type QuaternionOrder = wxyz | xyzw
 
 // Euler angles turn about the die's axes, which move with it, or about the rig's, which don't.
@@ -62,9 +65,8 @@ fn parse_quaternion(line: [u8], order: QuaternionOrder) -> Orientation {
   }
 
   length = logged.length()
-  if not (1.0 - length_tolerance <= length <= 1.0 + length_tolerance) {
-    fail Problem.not_unit_length
-  }
+  margin = length_tolerance + rounding_allowance
+  if not (1.0 - margin <= length <= 1.0 + margin) { fail Problem.not_unit_length }
 
   unit = logged / length
   Orientation { parts: [unit.x, unit.y, unit.z, unit.w] }

@@ -58,6 +58,23 @@ test "a quaternion's length has to be near 1" {
   expect parse_line(each("0.98 0 0 0", "0 0 0 1.02"), wxyz) is :roll(_)
   expect parse_line(each("0.979 0 0 0", "0 0 0 1.021", "0 0 0 0", "1e300 0 0 0"), wxyz)
     == :malformed(:not_unit_length)
+  expect parse_line(each("0.9799999999 0 0 0", "0 0 0 1.0200000001"), wxyz)
+    == :malformed(:not_unit_length)
+}
+
+test "a length of exactly 0.98 or 1.02 is accepted, however it's made up" {
+  format = Format.quaternion(each(QuaternionOrder.all))
+  length = each(98, 102)  // This and the parts are in hundredths.
+  for w in 0..=length {
+    for x in 0..=w {
+      for y in 0..=x {
+        z_squared = length * length - w * w - x * x - y * y
+        if z_squared < 0 or z_squared.isqrt().pow(2) != z_squared { continue }
+        line = "{w}e-2 {x}e-2 {y}e-2 {z_squared.isqrt()}e-2"
+        expect parse_line(line, format) is :roll(_)
+      }
+    }
+  }
 }
 
 test parse_line {
