@@ -42,10 +42,18 @@ pub type Entry = roll(Orientation) | malformed(Problem) | blank_or_comment
 // Splits a line at its commas, or at whitespace if it has none. An empty field is kept, so that a
 // missing value can't shift the ones after it.
 fn split_fields(line: [u8]) -> List<[u8]> {
+  claim result == fields_of(line)
+
   if line.has(',') { line.split(',').map(field => field.trim()) } else { line.words().list() }
 }
 
 fn parse_numbers(line: [u8], count: Size) -> List<F64> {
+  claim succeeds == has_numbers(line, count)
+  claim if succeeds {
+    result.size == count
+      and every index, number in result { identical(number, number_at(line, index)) }
+  }
+
   fields = split_fields(line)
   if fields.size != count { fail Problem.wrong_field_count(count, fields.size) }
 
@@ -100,9 +108,60 @@ table reversed(order: space.EulerOrder) -> space.EulerOrder {
   :xyx or :xzx or :yxy or :yzy or :zxz or :zyz => order
 }
 
+// These are the claims' own account of a line, so keep them apart from the parser's helpers.
+spec fn fields_of(line: [u8]) -> List<List<u8>> {
+  if line.has(',') { line.parts(',').map(part => part.trim()) } else { line.word_list() }
+}
+
+spec fn field_count_of(format: Format) -> Int {
+  if format is :quaternion(_) { 4 } else { 3 }
+}
+
+// A proof's lists have no size limit, and `to_float` only takes those that a program can hold.
+spec fn number_in(field: [u8]) -> F64? {
+  if field.size <= Size.max_items() { field.to_float() } else { none }
+}
+
+// Whether the line is exactly this many finite numbers.
+spec fn has_numbers(line: [u8], count: Int) -> Bool {
+  fields_of(line).size == count and every field in fields_of(line) { number_in(field) is not none }
+}
+
+spec fn number_at(line: [u8], index: Int) -> F64 {
+  require 0 <= index < fields_of(line).size
+
+  number_in(fields_of(line)[index]) else 0.0
+}
+
+spec fn length_of(line: [u8]) -> F64 {
+  require has_numbers(line, 4)
+
+  (a, b, c, d) = (number_at(line, 0), number_at(line, 1), number_at(line, 2), number_at(line, 3))
+  (a * a + b * b + c * c + d * d).sqrt()
+}
+
 pub fn parse_line(line: [u8], format: Format) -> Entry {
   // Nothing else is passed over.
   claim (result is :blank_or_comment) == comments.is_blank_or_comment(line)
+
+  // A damaged line never becomes a roll.
+  claim if result is :roll(_) { has_numbers(line, field_count_of(format)) }
+  claim if result is :roll(_) and format is :quaternion(_) {
+    0.97999999999 <= length_of(line) <= 1.02000000001
+  }
+
+  // A line is only malformed for a fault that it really has, so a sound one is always a roll.
+  claim if result is :malformed(:wrong_field_count(expected, found)) {
+    expected == field_count_of(format) and found == fields_of(line).size and found != expected
+  }
+
+  claim if result is :malformed(:not_a_number(field)) {
+    1 <= field <= fields_of(line).size and number_in(fields_of(line)[field - 1]) is none
+  }
+
+  claim if result is :malformed(:not_unit_length) {
+    format is :quaternion(_) and has_numbers(line, 4) and not (0.98 <= length_of(line) <= 1.02)
+  }
 
   if comments.is_blank_or_comment(line) { return :blank_or_comment }
   orientation = match format {

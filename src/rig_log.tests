@@ -77,6 +77,25 @@ test "a length of exactly 0.98 or 1.02 is accepted, however it's made up" {
   }
 }
 
+// The claims take `to_float` at its word, so this tries what it counts as a number.
+test "a stray byte anywhere in a roll makes it malformed" {
+  (line, format) = each(("0.5, -.5, 5e-1, +0.50", wxyz), ("10 -2.5 3e1", zyx))
+  expect parse_line(line, format) is :roll(_)
+  for code in 0..256 {
+    stray = u8(code)
+    if "0123456789+-.eE,".bytes.has(stray) or stray.is_space() { continue }
+    for at in 0..=line.size {
+      damaged = concat([line.bytes[..at], [stray], line.bytes[at..]])
+      expect parse_line(damaged, format) is :malformed(_)
+    }
+  }
+}
+
+test "a field of a number's characters isn't always a number" {
+  field = each("-", ".", "e5", "1e", "1e+", "--1", "1-", "1.2.3", "1e2e3", "1e2.5", "1 2")
+  expect parse_line("0, {field}, 0", zyx) == :malformed(:not_a_number(2))
+}
+
 test parse_line {
   "", wxyz                        => :blank_or_comment
   "# batch 7", zyx                => :blank_or_comment
@@ -88,6 +107,7 @@ test parse_line {
   "#N/A,#N/A,#N/A", zyx           => :malformed(:not_a_number(1))
   "0,5 0,5", zyx                  => :malformed(:not_a_number(2))
   "0 0 nan", zyx                  => :malformed(:not_a_number(3))
+  "0 0 0\r0 0 0\r", zyx           => :malformed(:wrong_field_count(3, 6))
   "0 inf 0", zyx                  => :malformed(:not_a_number(2))
   "1e999 0 0", zyx                => :malformed(:not_a_number(1))
   [0xff, ' ', '0', ' ', '0'], zyx => :malformed(:not_a_number(1))
