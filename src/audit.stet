@@ -18,12 +18,38 @@ pub type Audit {
   pub readonly malformed: List<MalformedLine> = [],
   pub readonly roll_count: Int = 0,
   line_count: Int = 0,
+  pub readonly entries: ProofOnly<List<Entry>> = proof_only([]),  // One for each line so far.
 }
+  // The counts and lists are those of the entries, with none lost, repeated or out of order.
+  claim @line_count == @entries.size
+  claim @roll_count == @entries.count(entry => entry is :roll(_))
+  claim every index, tally in @tallies {
+    tally.count == @entries.count(entry => is_called_as(index, @die, @tilt_limit, entry))
+  }
+  claim @tilted.map(roll => roll.line_number)
+    == line_numbers_where(@entries, entry => is_too_tilted(@die, @tilt_limit, entry))
+  claim @malformed.map(line => line.line_number)
+    == line_numbers_where(@entries, entry => entry is :malformed(_))
+
+  // What's listed under a line's number is true of that line.
+  claim every roll in @tilted {
+    1 <= roll.line_number <= @entries.size
+      and landing_of(@die, @entries[roll.line_number - 1]) is some(landing)
+      and roll.tilt == landing.tilt
+      and roll.number == @die.faces[landing.face_index].number
+  }
+  claim every line in @malformed {
+    1 <= line.line_number <= @entries.size
+      and @entries[line.line_number - 1] is :malformed(problem)
+      and problem == line.problem
+  }
+
   // The tallies add up to the rolls that weren't listed.
   claim maps.sum(@tallies, tally => tally.count) == @roll_count - @tilted.size
 
-  // Each face has a tally, which bears its number, and there are no others.
+  // Each face has a tally, which bears its number. They're in the die's order, with no others.
   claim every index in 0..@die.faces.size { @tallies.has(index) }
+  claim @tallies.keys() == range_list(0, @die.faces.size)
   claim every index, tally in @tallies {
     0 <= index < @die.faces.size and tally.number == @die.faces[index].number and tally.count >= 0
   }
@@ -33,9 +59,33 @@ pub type Audit {
     any face in @die.faces { face.number == roll.number }
   }
 
+// Only claims call this. It isn't a spec function, since then `landing` would have to be proved
+// never to panic.
+fn landing_of(die: Die, entry: Entry) -> dice.Landing? {
+  :roll(orientation) = entry else return none
+  die.landing(orientation)
+}
+
+spec fn is_called_as(face_index: Int, die: Die, tilt_limit: Angle, entry: Entry) -> Bool {
+  landing_of(die, entry) is some(landing)
+    and landing.face_index == face_index
+    and landing.tilt <= tilt_limit
+}
+
+spec fn is_too_tilted(die: Die, tilt_limit: Angle, entry: Entry) -> Bool {
+  landing_of(die, entry) is some(landing) and landing.tilt > tilt_limit
+}
+
+// The line numbers of the entries that pass the test, in order.
+spec fn line_numbers_where(entries: [Entry], passes: fn(Entry) -> Bool) -> [Int] {
+  last = entries.last() else return []
+  line_numbers_where(entries[..entries.size - 1], passes)
+    + if passes(last) { [entries.size] } else { [] }
+}
+
 pub fn Audit.new(die: Die, tilt_limit: Angle) -> Audit {
   claim identical(result.die, die) and result.tilt_limit == tilt_limit
-  claim result.line_count == 0 and result.roll_count == 0
+  claim result.entries.is_empty() and result.line_count == 0 and result.roll_count == 0
   claim result.tilted.is_empty() and result.malformed.is_empty()
 
   var tallies = Map<Int, Tally>()
@@ -52,6 +102,7 @@ pub fn Audit.called_count(self) -> Int {
 
 // Records the log's next line. Call it for blank lines too, since it counts the line numbers.
 pub fn Audit.record(edit self, entry: Entry) {
+  claim identical(@entries, old @entries + [entry])
   claim @line_count == old @line_count + 1
   claim identical(@die, old @die) and @tilt_limit == old @tilt_limit
   claim @roll_count == old @roll_count + if entry is :roll(_) { 1 } else { 0 }
@@ -93,6 +144,7 @@ pub fn Audit.record(edit self, entry: Entry) {
     }
   }
 
+  @entries = proof_only(@entries + [entry])
   @line_count += 1
   match entry {
     :blank_or_comment => {}
