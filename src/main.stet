@@ -2,9 +2,9 @@
 import cli
 import io
 import extra/space
-import ./audit { Audit }
-import ./dice { Die }
+import ./dice
 import ./geometry { Angle }
+import ./log_file
 import ./report
 import ./rig_log
 
@@ -45,18 +45,13 @@ fn Options.log_format(self) -> rig_log.Format {
   }
 }
 
-fn audit_log(log: cli.FileOrDash, format: rig_log.Format, die: Die, tilt_limit: Angle) -> Audit {
-  var audit = Audit(die, tilt_limit)
-  io.reader_or_stdin(log.path()).each_line(line => audit.record(rig_log.parse_line(line, format)))
-  audit
-}
-
 fn main() -> u8 {
   options = cli.read<Options>("die-audit") catch e { return cli.report(e) }
   format = options.log_format() catch e { return cli.report(e) }
   definition = io.read_text(options.die.path()) catch e { return io.report(2, "die-audit: {e}") }
   die = dice.parse(definition) catch e { return io.report(2, "die-audit: {options.die}: {e}") }
-  audit = audit_log(options.log, format, die, options.tilt_limit) catch e {
+  input = io.reader_or_stdin(options.log.path()) catch e { return io.report(2, "die-audit: {e}") }
+  audit = log_file.audit_log(input, format, die, options.tilt_limit) catch e {
     return io.report(2, "die-audit: {e}")
   }
 

@@ -1,0 +1,94 @@
+// Reads a whole log into an audit.
+//
+// This splits the lines itself, since a proof can't tie those of `Reader.each_line` to the file.
+import io
+import system
+import ./audit { Audit }
+import ./dice { Die }
+import ./geometry { Angle }
+import ./rig_log { Format }
+
+const byte_order_mark = "\u{feff}"
+
+// A log's lines, without their LF or CR LF, or a byte order mark at the start.
+pub spec fn lines_of(contents: [u8]) -> List<List<u8>> {
+  contents[if contents.starts_with("\u{feff}") { 3 } else { 0 }..].line_list()
+}
+
+// Buffers the next line, and returns its size with its ending. That's 0 at the end of the input.
+fn buffer_line(edit input: io.Reader) -> Size {
+  proved require input.end == system.no_limit
+
+  claim input.name == old input.name and input.end == old input.end
+  claim input.position() == (old input).position()
+  claim if succeeds { result <= input.buffered().size }
+  claim every contents: List<u8> {
+    if succeeds and io.holds(input.name, contents) and input.position() <= contents.size {
+      rest = contents[input.position()..]
+      input.buffered()[..result] == rest[..min(rest.find_or_end('\n') + 1, rest.size)]
+    }
+  }
+
+  var searched = 0
+  while input.fill(searched + 1) > searched {
+    invariant searched <= input.buffered().size
+      and every at in 0..searched { input.buffered()[at] != '\n' }
+
+    if input.buffered()[searched..].find('\n') is some(offset) { return searched + offset + 1 }
+    searched = input.buffered().size
+  }
+
+  searched
+}
+
+fn without_ending(line: [u8]) -> [u8] {
+  ended = line.strip_suffix("\n") else return line
+  ended.strip_suffix("\r") else ended
+}
+
+pub fn audit_log(take input: io.Reader, format: Format, die: Die, tilt_limit: Angle) -> Audit {
+  proved require input.position() == 0 and input.end == system.no_limit
+
+  claim never uses files except [files.read]
+  claim if succeeds {
+    identical(result.die, die) and result.tilt_limit == tilt_limit
+  }
+
+  // Every line of the log is recorded, once and in order.
+  claim every contents: List<u8> {
+    if succeeds and io.holds((old input).name, contents) {
+      result.entries.size == lines_of(contents).size and every index, line in lines_of(contents) {
+        identical(result.entries[index], rig_log.parse_line(line, format))
+      }
+    }
+  }
+
+  _ = input.fill(byte_order_mark.size)
+  if input.buffered().starts_with(byte_order_mark) { input.skip(byte_order_mark.size) }
+
+  var audit = Audit(die, tilt_limit)
+  spec var done: List<List<u8>> = []
+  loop {
+    invariant input.name == (old input).name and input.end == system.no_limit
+    invariant identical(audit.die, die) and audit.tilt_limit == tilt_limit
+    invariant audit.entries.size == done.size
+    invariant every index, line in done {
+      line.size <= Size.max_items()
+        and identical(audit.entries[index], rig_log.parse_line(line, format))
+    }
+
+    invariant every contents: List<u8> {
+      if io.holds(input.name, contents) {
+        input.position() <= contents.size
+          and lines_of(contents) == done + contents[input.position()..].line_list()
+      }
+    }
+
+    size = buffer_line(edit input)
+    if size == 0 { return audit }
+    line = without_ending(input.buffered()[..size])
+    audit.record(rig_log.parse_line(line, format))
+    spec done = done + [line]
+    input.skip(size)
+  }
+}

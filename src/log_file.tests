@@ -1,0 +1,45 @@
+import system { FakeStdin }
+import ./samples { Shape }
+
+const zyx = Format.euler(:zyx, :moving, :degrees)
+
+// What an audit found, with each listed line given by its number.
+data Findings { counts: List<Int>, tilted: List<Int> = [], malformed: List<Int> = [] }
+
+fn audit_stdin() -> Findings {
+  audit = audit_log(io.stdin(), zyx, Shape.d6.die(), 5)
+  Findings {
+    counts: audit.tallies.values().map(tally => tally.count),
+    tilted: audit.tilted.map(roll => roll.line_number),
+    malformed: audit.malformed.map(line => line.line_number),
+  }
+}
+
+const mixed_log = "\u{feff}0 0 0\r\n\r\n# batch 7\n0 0 30\n\u{feff}0 0 0\n0 0 0\r0 0 0\n\n0 0 180"
+const mixed_findings = Findings { counts: [1, 0, 0, 0, 0, 1], tilted: [4], malformed: [5, 6] }
+
+test "a log is read the same wherever a pipe cuts it" with Stdin = FakeStdin.new([]) {
+  cut = each(1..mixed_log.size)
+  Stdin.after(1s, mixed_log.bytes[..cut])
+  Stdin.after(2s, mixed_log.bytes[cut..])
+  expect audit_stdin() == mixed_findings
+}
+
+test "a log may arrive a byte at a time" with Stdin = FakeStdin.new([]) {
+  for at, byte in mixed_log.bytes { Stdin.after(Duration.from_ms(at + 1), [byte]) }
+  expect audit_stdin() == mixed_findings
+}
+
+test "a line may be longer than any one read" with Stdin = FakeStdin.new([]) {
+  Stdin.after(1s, "0 0{" ".repeat(150_000)}180\r\n0 0 30\r\n")
+  expect audit_stdin() == Findings { counts: [0, 0, 0, 0, 0, 1], tilted: [2] }
+}
+
+test "a log may have no lines" with Stdin = FakeStdin.new(each("", "\u{feff}", "\n")) {
+  expect audit_stdin() == Findings { counts: [0, 0, 0, 0, 0, 0] }
+}
+
+test "a read that fails isn't the end of the log" with Stdin = FakeStdin.new("0 0 0\n") {
+  Stdin.read_into.answer_next(:failed(:denied))
+  expect audit_stdin() fails io.Error { reason: :denied, .. }
+}
