@@ -55,7 +55,7 @@ fn main() -> u8 {
     return io.report(2, "die-audit: {e}")
   }
 
-  io.with_stdout(add => report.write(audit, add)) catch e {
+  report.print(audit) catch e {
     return io.report(3, "die-audit: the report is incomplete: {e}")
   }
 

@@ -1,7 +1,8 @@
-// The text of an audit's report.
+// Prints an audit's report.
+import io
 import printf
 import unicode
-import ./audit { Audit }
+import ./audit { Audit, MalformedLine, TiltedRoll }
 import ./fairness
 import ./geometry { Angle, Degrees }
 
@@ -18,18 +19,41 @@ fn degrees_text(degrees: Degrees) -> Text { degrees.text().without_trailing_zero
 // Rounds to three decimals, unless the roll would then seem to be within the limit.
 fn printed_tilt(tilt: Angle, limit: Angle) -> Degrees {
   claim if tilt > limit { result > limit }
+  claim tilt - 0.0005 <= result <= tilt + 0.0005
 
   rounded = tilt.round(3, :half_up) else panic("an angle is far from the largest decimal")
   if rounded > limit { rounded } else { tilt }
 }
 
+// The count of each face, in the order that the faces are defined.
+spec fn counts_of(audit: Audit) -> [Int] {
+  range_list(0, audit.die.faces.size).map(index => audit.tallies[index].count)
+}
+
 fn counts_table(audit: Audit) -> Text {
+  spec faces = audit.die.faces
+  spec face_rows =
+    range_list(0, faces.size).map(index => ["{faces[index].number}", "{counts_of(audit)[index]}"])
+  claim result == unicode.format_table([["Face", "Count"]] + face_rows, [:right, :right])
+
   var rows: List<List<Text>> = [["Face", "Count"]]
   for _, tally in audit.tallies { rows.push(["{tally.number}", "{tally.count}"]) }
   unicode.format_table(rows, [:right, :right])
 }
 
 fn fairness_text(audit: Audit) -> Text {
+  // The test is of the counts that are in the table.
+  spec enough = 5 * audit.die.faces.size
+  claim if fairness.chi_square_test(counts_of(audit)) is some(outcome) {
+    figures = "Chi-square: {outcome.statistic.to_fixed(3)}\n"
+      + "Degrees of freedom: {outcome.degrees_of_freedom}\n"
+      + "p-value: {p_value_text(outcome.p_value)}\n"
+    warning = "With fewer than {enough} called rolls, this p-value is only rough.\n"
+    result == if counts_of(audit).sum() < enough { figures + warning } else { figures }
+  } else {
+    result == "No rolls were called, so there's nothing to test.\n"
+  }
+
   counts = audit.tallies.values().map(tally => tally.count)
   outcome = fairness.chi_square_test(counts)
     else return "No rolls were called, so there's nothing to test.\n"
@@ -46,17 +70,71 @@ fn fairness_text(audit: Audit) -> Text {
   text
 }
 
-// Passes the report to `add` in pieces, since its lists can be as long as the log.
-pub fn write<E>(audit: Audit, add: fn([u8]) fails E) {
-  add("Rolls: {audit.roll_count}\nCalled: {audit.called_count()}\n\n")
-  add("{counts_table(audit)}\n{fairness_text(audit)}\n")
+fn summary(audit: Audit) -> Text {
+  // The rolls that are said to be called are those in the table.
+  claim result
+    == "Rolls: {audit.roll_count}\nCalled: {counts_of(audit).sum()}\n\n"
+      + "{counts_table(audit)}\n{fairness_text(audit)}\n"
 
-  add("Too tilted to call (above {degrees_text(audit.tilt_limit)} degrees): {audit.tilted.size}\n")
-  for roll in audit.tilted {
-    tilt = degrees_text(printed_tilt(roll.tilt, audit.tilt_limit))
-    add("  line {roll.line_number}: {tilt} degrees from face {roll.number}\n")
+  totals = "Rolls: {audit.roll_count}\nCalled: {audit.called_count()}\n"
+  "{totals}\n{counts_table(audit)}\n{fairness_text(audit)}\n"
+}
+
+fn tilted_row(roll: TiltedRoll, limit: Angle) -> Text {
+  claim result.starts_with("  line {roll.line_number}: ")
+  claim result.ends_with(
+    ": {degrees_text(printed_tilt(roll.tilt, limit))} degrees from face {roll.number}\n"
+  )
+
+  tilt = degrees_text(printed_tilt(roll.tilt, limit))
+  "  line {roll.line_number}: {tilt} degrees from face {roll.number}\n"
+}
+
+fn malformed_row(line: MalformedLine) -> Text {
+  claim result.starts_with("  line {line.line_number}: ")
+
+  "  line {line.line_number}: {line.problem}\n"
+}
+
+fn print_tilted(rolls: [TiltedRoll], limit: Angle) {
+  claim if succeeds {
+    io.printed() == rolls.flat_map(roll => tilted_row(roll, limit).bytes)
   }
 
-  add("Malformed lines: {audit.malformed.size}\n")
-  for line in audit.malformed { add("  line {line.line_number}: {line.problem}\n") }
+  io.with_stdout(add => for roll in rolls { add(tilted_row(roll, limit)) })
+}
+
+fn print_malformed(lines: [MalformedLine]) {
+  claim if succeeds {
+    io.printed() == lines.flat_map(line => malformed_row(line).bytes)
+  }
+
+  io.with_stdout(add => for line in lines { add(malformed_row(line)) })
+}
+
+fn print_text(text: Str) {
+  claim if succeeds { io.printed() == text }
+
+  io.with_stdout(add => add(text))
+}
+
+// Prints the report in pieces, since its lists can be as long as the log.
+pub fn print(audit: Audit) {
+  // Each listed roll and malformed line is printed once and in order, and nothing else is.
+  spec stated_limit = degrees_text(audit.tilt_limit)
+  claim if succeeds {
+    io.printed()
+      == summary(audit)
+        + "Too tilted to call (above {stated_limit} degrees): {audit.tilted.size}\n"
+        + audit.tilted.flat_map(roll => tilted_row(roll, audit.tilt_limit).bytes)
+        + "Malformed lines: {audit.malformed.size}\n"
+        + audit.malformed.flat_map(line => malformed_row(line).bytes)
+  }
+
+  print_text(summary(audit))
+  limit = degrees_text(audit.tilt_limit)
+  print_text("Too tilted to call (above {limit} degrees): {audit.tilted.size}\n")
+  print_tilted(audit.tilted, audit.tilt_limit)
+  print_text("Malformed lines: {audit.malformed.size}\n")
+  print_malformed(audit.malformed)
 }

@@ -1,4 +1,7 @@
+import system { FakeStdout }
 import ./samples { Shape }
+
+with Stdout = FakeStdout.new()
 
 // An audit of a d4, with this many flat rolls of each face.
 fn d4_audit(counts: [Int]) -> Audit {
@@ -14,9 +17,8 @@ fn d4_audit(counts: [Int]) -> Audit {
 }
 
 fn report_of(audit: Audit) -> Text {
-  var report = List<u8>()
-  write(audit, piece => report.extend(piece))
-  report.utf8_lossy()
+  print(audit)
+  Stdout.out.utf8_lossy()
 }
 
 test "a report has the counts, the test and both lists" {
