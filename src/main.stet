@@ -46,6 +46,42 @@ fn Options.log_format(self) -> rig_log.Format {
 }
 
 fn main() -> u8 {
+  // The die, the log, its format and the limit are those on the command line.
+  claim before dice.parse(definition) {
+    any cli.read<Options>(_) returned options {
+      any io.read_text(path) returned text {
+        identical(path, options.die.path()) and text == definition
+      }
+    }
+  }
+
+  claim before io.reader_or_stdin(path) {
+    any cli.read<Options>(_) returned options { identical(path, options.log.path()) }
+  }
+
+  claim before log_file.audit_log(input, format, die, tilt_limit) {
+    is_opened = any io.reader_or_stdin(_) returned opened { opened.name == input.name }
+    is_parsed = any dice.parse(_) returned parsed { identical(parsed, die) }
+    is_opened and is_parsed and any cli.read<Options>(_) returned options {
+      options.tilt_limit == tilt_limit and options.log_format() returns named and named == format
+    }
+  }
+
+  // What's printed is the report of that audit, and only once the whole log has been read.
+  claim before report.print(printed) {
+    not report.print called and last log_file.audit_log returned audit and identical(printed, audit)
+  }
+
+  claim never uses Stdout except [report.print, cli.read, cli.report]
+
+  // The exit code says whether the report is whole, and whether it lists malformed lines.
+  claim every report.print(audit) returned _ {
+    result == if audit.malformed.is_empty() { 0 } else { 1 }
+  }
+
+  claim if report.print failed _ { result == 3 }
+  claim if report.print never called { result == 2 or cli.report returned result }
+
   options = cli.read<Options>("die-audit") catch e { return cli.report(e) }
   format = options.log_format() catch e { return cli.report(e) }
   definition = io.read_text(options.die.path()) catch e { return io.report(2, "die-audit: {e}") }

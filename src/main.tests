@@ -49,6 +49,39 @@ test "a log with every kind of line" with scenarios {
   })
 }
 
+test "rows follow the definition, whatever the faces' numbers" with scenarios {
+  with_tool(() => {
+    scenarios.write_file(
+      "odd.die",
+      "face 10 0 0 1\nface -1 0 0 -1\nface 10 0 1 0\nface 0 0 -1 0\nread down\n",
+    )
+    log = "0 0 0\n0 0 0\n0 0 180\n0 0 0\n0 0 60\n0 0 -90\n0 0 -90\n0 0 -5.0004\n"
+    expect run_command("odd.die - --tilt-limit 5 --euler zyx", input: log) == CommandResult {
+      stdout: """
+        Rolls: 8
+        Called: 6
+
+        Face  Count
+          10      1
+          -1      3
+          10      2
+           0      0
+
+        Chi-square: 3.333
+        Degrees of freedom: 3
+        p-value: 0.343
+        With fewer than 20 called rolls, this p-value is only rough.
+
+        Too tilted to call (above 5 degrees): 2
+          line 5: 30 degrees from face 0
+          line 8: 5.0004 degrees from face -1
+        Malformed lines: 0
+
+        """,
+    }
+  })
+}
+
 test "the options decide what a line means" with scenarios {
   with_tool(() => {
     for (options, line, face) in [
@@ -81,6 +114,9 @@ test "a wrong command line is refused" with scenarios {
         == refusal("--tilt-limit must be 0 to 180 (see --help)")
     }
 
+    expect run_command("d6.die - --tilt-limit 5.0000000001 --euler zyx")
+      == refusal("--tilt-limit has to be a number with at most 9 decimal places (see --help)")
+
     for formats in ["", "--euler zyx --quaternion wxyz"] {
       expect run_command("d6.die - --tilt-limit 5 {formats}")
         == refusal("exactly one of --quaternion and --euler is needed (see --help)")
@@ -102,5 +138,12 @@ test "a missing file or a wrong definition gives no report" with scenarios {
       expect run_command("{files} --tilt-limit 5 --euler zyx")
         == refusal(`"gone": no such file or folder`)
     }
+  })
+}
+
+test "a log that opens but can't be read gives no report" with scenarios {
+  with_tool(() => {
+    scenarios.write_file("logs/monday", "0 0 0\n")
+    expect run_command("d6.die logs --tilt-limit 5 --euler zyx") == refusal(`"logs": it's a folder`)
   })
 }

@@ -14,3 +14,14 @@ if [ -w /dev/full ]; then
   [ "$code" = 3 ]
   grep -qF 'the report is incomplete' errors
 fi
+
+# A reader that stops early ends the program quietly, and not with a code that means a whole report.
+awk 'BEGIN { for (i = 0; i < 100000; i++) print "0 0 0" }' > log
+{
+  code=0
+  "$PROGRAM" d4.die log --tilt-limit 5 --euler zyx 2> errors || code=$?
+  echo "$code" > code
+} | head -n 1 > report
+[ "$(cat report)" = 'Rolls: 100000' ]
+[ "$(cat code)" = 141 ]
+[ ! -s errors ]
