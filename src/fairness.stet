@@ -29,6 +29,18 @@ fn upper_tail(statistic: F64, degrees_of_freedom: Int) -> F64 {
 pub fn chi_square_test(counts: [Int]) -> ChiSquareTest? {
   require counts.size >= 2
 
+  claim (result is none) == (counts.sum() == 0)
+  claim if result is some(outcome) {
+    fair_share = F64(counts.sum()) / F64(counts.size)
+    squares = counts.sum(count => (F64(count) - fair_share).powi(2))
+    identical(outcome.statistic, squares / fair_share)
+  }
+
+  claim if result is some(outcome) {
+    outcome.degrees_of_freedom == counts.size - 1
+      and identical(outcome.p_value, upper_tail(outcome.statistic, counts.size - 1))
+  }
+
   total = counts.sum()
   if total == 0 { return none }
 

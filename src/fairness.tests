@@ -32,6 +32,47 @@ test "a p-value is a probability, and falls as the statistic grows" (hundredths:
   expect p_value <= 1.0 + 1e-14
 }
 
+// The other tail, by its power series, which the code doesn't use.
+fn lower_tail(statistic: F64, degrees_of_freedom: Int) -> F64 {
+  (a, x) = (F64(degrees_of_freedom) / 2.0, statistic / 2.0)
+  var term = x.pow(a) * (-x).exp() / (a + 1.0).ln_gamma().exp(), total = 0.0
+  for n in 1..200 {
+    total += term
+    term *= x / (a + F64(n))
+  }
+
+  total
+}
+
+test "the two tails add up to 1, for a die of any size" {
+  degrees_of_freedom = each(3..20)
+  for quarters in 0..=240 {
+    statistic = F64(quarters) / 4.0
+    total = upper_tail(statistic, degrees_of_freedom) + lower_tail(statistic, degrees_of_freedom)
+    expect total.is_near(1.0, 1e-12)
+  }
+}
+
+// Adding the same to every count gives a large, even batch, where cancellation would show.
+test "the statistic agrees with exact arithmetic" (drawn: [u16; 20], base: u32) {
+  face_count = each(4..21)
+  counts = drawn[..face_count].map(count => Int(count) + base)
+  total = counts.sum()
+  outcome = chi_square_test(counts) else {
+    expect counts.all(count => count == 0)
+    return
+  }
+
+  // Pearson's sum is this whole number over the total.
+  var numerator = 0
+  for index, count in counts {
+    for earlier in counts[..index] { numerator += (count - earlier).pow(2) }
+  }
+
+  exact = F64(numerator) / F64(total)
+  expect outcome.statistic.is_near(exact, 1e-12 + exact * 1e-12)
+}
+
 test "sixty rolls of a d6" {
   // Each face expects 10, so the statistic is (25 + 4 + 1 + 4 + 0 + 100) / 10.
   expect chi_square_test([5, 8, 9, 8, 10, 20]) is some(outcome)
