@@ -76,6 +76,8 @@ fn parse_vector(x: Str, y: Str, z: Str) -> Vector? {
 }
 
 fn parse_face(values: [Str], line_number: Int) -> Face {
+  claim if succeeds { values.size == 4 and parsed_int(values[0]) == result.number }
+
   [digits, x, y, z] = values else fail DefinitionError.bad_face(line_number)
   number = digits.to_int() else fail DefinitionError.bad_face(line_number)
   vector = parse_vector(x, y, z) else fail DefinitionError.bad_face(line_number)
@@ -83,9 +85,44 @@ fn parse_face(values: [Str], line_number: Int) -> Face {
   Face { number, direction }
 }
 
+spec fn is_face_line(line: [u8]) -> Bool { line.word_list().first() == "face" }
+
+spec fn gives_number(line: [u8], number: Int) -> Bool {
+  line.word_list().size == 5 and parsed_int(line.word_list()[1]) == number
+}
+
 pub fn parse(definition: Str) -> Die {
+  // The faces are those of the definition's face lines, in order and with their numbers.
+  spec face_lines = definition.lines().filter(line => is_face_line(line))
+  claim if succeeds {
+    result.faces.size == face_lines.size
+      and every index, face in result.faces { gives_number(face_lines[index], face.number) }
+  }
+
+  // The die is read the way that the definition says.
+  claim if succeeds {
+    any line in definition.lines() { line.word_list() == ["read", result.reading.name] }
+  }
+
+  // No two faces point the same way.
+  claim if succeeds {
+    every index, face in result.faces {
+      every earlier in result.faces[..index] {
+        geometry.angle_between(earlier.direction, face.direction) != 0
+      }
+    }
+  }
+
   var stated_reading: Reading? = none, faces = List<Face>()
   for index, line in definition.lines() {
+    spec done = definition.lines()[..index].filter(each_line => is_face_line(each_line))
+
+    invariant faces.size == done.size
+    invariant every at, face in faces { gives_number(done[at], face.number) }
+    invariant if stated_reading is some(stated) {
+      any earlier in definition.lines()[..index] { earlier.word_list() == ["read", stated.name] }
+    }
+
     line_number = index + 1
     if comments.is_blank_or_comment(line) { continue }
     words = line.words().list()

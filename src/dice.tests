@@ -44,10 +44,40 @@ test "a face needs a whole number and three finite ones" {
   expect parse(three_faces + line) fails :bad_face(5)
 }
 
+fn message(mistake: DefinitionError) -> Text { "{mistake}" }
+
+test message {
+  :unknown_line(3)       => "line 3: expected 'read up', 'read down' or 'face NUMBER X Y Z'"
+  :bad_face(4)           => "line 4: a face needs a whole number, and three numbers for its direction"
+  :no_direction(5)       => "line 5: a face's direction can't be 0 0 0"
+  :repeated_direction(6) => "line 6: an earlier face points the same way"
+  :repeated_reading(7)   => "line 7: there's already a 'read' line"
+  :too_many_faces(22)    => "line 22: a die has at most 20 faces"
+  :too_few_faces         => "a die has at least 4 faces"
+  :no_reading            => "expected a line that says 'read up' or 'read down'"
+}
+
+test "a face points the way that it's written, at any length" (x: i8, y: i8, z: i8) {
+  power = each(-300, 0, 300)
+  definition = "face 4 {x}e{power} {y}e{power} {z}e{power}\n" + three_faces
+  written = vectors.vec3(F64(x), F64(y), F64(z))
+  if written.length() == 0.0 {
+    expect parse(definition) fails :no_direction(1)
+  } else if Int(x).abs() == Int(y).abs() == Int(z).abs()
+      and Int(x) * y * z > 0
+      and (x > 0 or y > 0) {
+    expect parse(definition) fails :repeated_direction(_)  // It's one of the other three.
+  } else {
+    expect (parse(definition).faces[0].direction - written / written.length()).length() < 1e-14
+  }
+}
+
 test "the supplied dice have their shapes" {
   shape = each(Shape.all)
   faces = shape.die().faces
   expect Set.of(faces.map(face => face.number)).size == shape.face_count == faces.size
+  lowest = if shape == :d10 { 0 } else { 1 }
+  expect faces.all(face => lowest <= face.number < lowest + shape.face_count)
   for face in faces {
     angles = faces.map(other => space.angle_between(face.direction, other.direction)).sorted()
     expect angles[1].to_degrees().is_near(shape.neighbor_degrees, 1e-8)
