@@ -82,6 +82,15 @@ fn main() -> u8 {
   claim if report.print failed _ { result == 3 }
   claim if report.print never called { result == 2 or cli.report returned result }
 
+  // There's a report unless something was refused, or couldn't be read.
+  claim report.print called
+    or cli.read failed _
+    or Options.log_format failed _
+    or io.read_text failed _
+    or dice.parse failed _
+    or io.reader_or_stdin failed _
+    or log_file.audit_log failed _
+
   options = cli.read<Options>("die-audit") catch e { return cli.report(e) }
   format = options.log_format() catch e { return cli.report(e) }
   definition = io.read_text(options.die.path()) catch e { return io.report(2, "die-audit: {e}") }
