@@ -2,6 +2,9 @@
 import server/scenarios { CommandResult, run_command }
 import ./samples { Shape }
 
+const readme: [u8] = embed "../README.md"
+const example_log: [u8] = embed "../examples/d6.log"
+
 fn with_tool(scene: fn()) {
   scenarios.run(main, autostart: false, () => {
     scenarios.write_file("d6.die", Shape.d6.definition())
@@ -46,6 +49,15 @@ test "a log with every kind of line" with scenarios {
 
         """,
     }
+  })
+}
+
+test "the example prints what README.md shows" with scenarios {
+  with_tool(() => {
+    outcome = run_command("d6.die - --tilt-limit 5 --euler zyx", input: example_log)
+    expect outcome.exit_code == 0
+    indented = outcome.stdout.lines().map(line => if line == "" { "\n" } else { "    {line}\n" })
+    expect readme.contains("prints\n\n{indented.join("")}\n")
   })
 }
 
