@@ -11,7 +11,7 @@ import ./rig_log { Format }
 const byte_order_mark = "\u{feff}"
 
 // A log's lines, without their LF or CR LF, or a byte order mark at the start.
-pub spec fn lines_of(contents: [u8]) -> List<List<u8>> {
+spec fn lines_of(contents: [u8]) -> List<List<u8>> {
   contents[if contents.starts_with("\u{feff}") { 3 } else { 0 }..].line_list()
 }
 
