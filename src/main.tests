@@ -111,6 +111,15 @@ test "the options decide what a line means" with scenarios {
   })
 }
 
+// Each of these leans along the edge between the 1 and the 4, and they differ only in yaw.
+test "turning a die on the table doesn't change which of two tied faces is tallied" with scenarios {
+  with_tool(() => {
+    log = "0 15.9 -45\n20 15.9 -45\n30 15.9 -45\n"
+    outcome = run_command("d6.die - --tilt-limit 50 --euler zyx", input: log)
+    expect outcome.exit_code == 0 and outcome.stdout.contains("\n   1      3\n")
+  })
+}
+
 test "an empty log has no test" with scenarios {
   with_tool(() => {
     outcome = run_command("d6.die - --tilt-limit 1 --euler zyx")
