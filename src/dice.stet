@@ -34,8 +34,10 @@ pub fn Die.landing(self, orientation: Orientation) -> Landing {
   claim result.tilt == @tilt_of(@faces[result.face_index], orientation)
   claim every face in @faces { result.tilt <= @tilt_of(face, orientation) }
 
-  // A tie goes to the face that's defined first.
-  claim every face in @faces[..result.face_index] { result.tilt < @tilt_of(face, orientation) }
+  // A tie goes to the face that's defined first, even if rounding leaves the tilts a step apart.
+  claim every face in @faces[..result.face_index] {
+    @tilt_of(face, orientation) > result.tilt + 0.000000001
+  }
 
   var best = Landing { face_index: 0, tilt: @tilt_of(@faces[0], orientation) }
   for face_index in 1..@faces.size {

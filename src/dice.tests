@@ -112,3 +112,31 @@ test "a die on its edge shows the face that's defined first" {
   expect die.landing(turned_about_x(each(45.0, -45.0))) == Landing { face_index: 0, tilt: 45 }
   expect die.landing(turned_about_x(135.0)) == Landing { face_index: 2, tilt: 45 }
 }
+
+// Stands the die on the edge between two faces, leans it along that edge until both are tilted by
+// this much, and spins it on the table.
+fn on_edge(die: Die, a: Face, b: Face, spin_degrees: F64, tilt_degrees: F64) -> Orientation {
+  middle = (a.direction + b.direction).normalize_or_zero()
+  edge = a.direction.cross(b.direction).normalize_or_zero()
+  lean = (tilt_degrees.to_radians().cos() / middle.dot(a.direction)).acos()
+  vertical = vectors.vec3(0.0, 0.0, if die.reading == :up { 1.0 } else { -1.0 })
+  leaning = space.Quat.rotation_between(middle * lean.cos() + edge * lean.sin(), vertical)
+    else panic("both have a length of 1")
+  space.Quat.from_euler(:zyx, spin_degrees.to_radians(), 0.0, 0.0).times(leaning)
+}
+
+// A tilt that's half a billionth past a whole one may be rounded either way.
+test "two equally tilted faces tie, however their tilts are rounded" (spin: i16, billionths: u16) {
+  shape = each(Shape.all)
+  die = shape.die()
+  tilt = (shape.neighbor_degrees / 2.0).ceil() + (F64(billionths) + each(0.0, 0.5)) * 1e-9
+  for later_index, later in die.faces {
+    for index, face in die.faces[..later_index] {
+      apart = space.angle_between(face.direction, later.direction).to_degrees()
+      if not apart.is_near(shape.neighbor_degrees, 1e-8) { continue }
+      landing = die.landing(on_edge(die, face, later, F64(spin), tilt))
+      expect landing.face_index == index
+      expect F64(landing.tilt.units).is_near(tilt * 1e9, 0.51)
+    }
+  }
+}
