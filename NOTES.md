@@ -5,7 +5,7 @@
 - **Which way is up?** The rig's +z. A log from a rig whose y is up needs converting first.
 - **Should a malformed line stop the audit?** It doesn't. The other lines are audited, the report lists it, and the exit code is 1.
 - **What if two faces have the same number,** as on a d20 that's marked 0 to 9 twice? Each face has its own tally, and the test is of the faces, so a bias between the two is still found.
-- **What if two faces are equally near vertical, and within the limit?** The spec has that roll tallied, so it goes to the one that's defined first. It takes a limit of at least half the angle between two faces: 45 degrees for a d6, or about 20.9 for a d20.
+- **What if two faces are equally near vertical, and within the limit?** The spec has that roll tallied, so it goes to the one that's defined first. Tilts that round to within a billionth of a degree of each other count as equal. It takes a limit of at least half the angle between two faces: 45 degrees for a d6, or about 20.9 for a d20.
 
 ## Rules that must always hold
 1. No roll is lost or counted twice. Each is tallied under exactly one face or listed as too tilted, and the tallies add up to the rolls that weren't listed.

@@ -133,12 +133,19 @@ pub fn Audit.record(edit self, entry: Entry) {
   }
 
   // Whichever face is best, a roll is never listed while some face is within the limit, and never
-  // counts toward a face that isn't.
+  // tallied while none is.
+  claim if entry is :roll(orientation) {
+    if any face in @die.faces { @die.tilt_of(face, orientation) <= @tilt_limit } {
+      @tilted == old @tilted
+    } else {
+      @tallies == old @tallies
+    }
+  }
+
+  // It never counts toward a face that's above the limit by more than the width of a tie.
   claim if entry is :roll(orientation) {
     every index, face in @die.faces {
-      if @die.tilt_of(face, orientation) <= @tilt_limit {
-        @tilted == old @tilted
-      } else {
+      if @die.tilt_of(face, orientation) > @tilt_limit + 0.000000001 {
         @tallies[index].count == (old @tallies)[index].count
       }
     }

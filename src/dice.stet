@@ -30,22 +30,22 @@ pub fn Die.tilt_of(self, face: Face, orientation: Orientation) -> Angle {
 }
 
 pub fn Die.landing(self, orientation: Orientation) -> Landing {
-  claim result.face_index < @faces.size
-  claim result.tilt == @tilt_of(@faces[result.face_index], orientation)
+  // The tilt is the least of any face's.
+  claim any face in @faces { result.tilt == @tilt_of(face, orientation) }
   claim every face in @faces { result.tilt <= @tilt_of(face, orientation) }
 
-  // A tie goes to the face that's defined first, even if rounding leaves the tilts a step apart.
+  // Faces within a billionth of a degree of that are tied, and the first of them is chosen.
+  claim result.face_index < @faces.size
+  claim @tilt_of(@faces[result.face_index], orientation) <= result.tilt + 0.000000001
   claim every face in @faces[..result.face_index] {
     @tilt_of(face, orientation) > result.tilt + 0.000000001
   }
 
-  var best = Landing { face_index: 0, tilt: @tilt_of(@faces[0], orientation) }
-  for face_index in 1..@faces.size {
-    tilt = @tilt_of(@faces[face_index], orientation)
-    if tilt < best.tilt { best = Landing { face_index, tilt } }
-  }
-
-  best
+  tilts = @faces.map(face => @tilt_of(face, orientation))
+  least = tilts.min() else panic("a die has faces")
+  face_index = tilts.find_where(tilt => tilt <= least + geometry.rounding_step)
+    else panic("the least tilt is one of them")
+  Landing { face_index, tilt: least }
 }
 
 pub type DefinitionError =

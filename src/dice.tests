@@ -113,12 +113,19 @@ test "a die on its edge shows the face that's defined first" {
   expect die.landing(turned_about_x(135.0)) == Landing { face_index: 2, tilt: 45 }
 }
 
+test "a die that's just past its edge shows the later face" {
+  expect Shape.d6.die().landing(turned_about_x(45.000000001))
+    == Landing { face_index: 2, tilt: 44.999999999 }
+}
+
 // Stands the die on the edge between two faces, leans it along that edge until both are tilted by
 // this much, and spins it on the table.
 fn on_edge(die: Die, a: Face, b: Face, spin_degrees: F64, tilt_degrees: F64) -> Orientation {
   middle = (a.direction + b.direction).normalize_or_zero()
   edge = a.direction.cross(b.direction).normalize_or_zero()
-  lean = (tilt_degrees.to_radians().cos() / middle.dot(a.direction)).acos()
+
+  // With no lean, float error can put this ratio just above 1.
+  lean = min(tilt_degrees.to_radians().cos() / middle.dot(a.direction), 1.0).acos()
   vertical = vectors.vec3(0.0, 0.0, if die.reading == :up { 1.0 } else { -1.0 })
   leaning = space.Quat.rotation_between(middle * lean.cos() + edge * lean.sin(), vertical)
     else panic("both have a length of 1")

@@ -9,9 +9,12 @@ pub type Orientation = space.Quat<F64>
 
 // Angles are rounded to a billionth of a degree, and are exact from then on. That's far coarser
 // than the error in working one out, so a roll that's logged right at the limit isn't pushed over
-// it, and two faces that are equally tilted compare as equal.
+// it.
 pub type Degrees = Decimal(9)
 pub type Angle = Degrees where 0 <= it <= 180
+
+// Two equal angles can end up this far apart, if their errors make them round opposite ways.
+pub const rounding_step: Degrees = 0.000000001
 
 // Returns the vector of length 1 that points the same way, or none if it points nowhere.
 pub fn unit_vector(vector: Vector) -> Vector? {
