@@ -29,6 +29,23 @@ Options is cli.Cli {
 
 // There's no default, since a log that's read in the wrong order still gives plausible counts.
 fn Options.log_format(self) -> rig_log.Format {
+  // Every option that was given has its effect, and no other does.
+  claim if succeeds and result is :quaternion(order) {
+    @quaternion == order and @euler is none and not @fixed_axes and not @radians
+  }
+
+  claim if succeeds and result is :euler(order, axes, unit) {
+    @euler == order
+      and @quaternion is none
+      and (axes == :fixed) == @fixed_axes
+      and (unit == :radians) == @radians
+  }
+
+  // A format is only refused if it's missing, or mixes the two kinds.
+  claim if fails {
+    if @quaternion is none { @euler is none } else { @euler is not none or @fixed_axes or @radians }
+  }
+
   match (@quaternion, @euler) {
     (some(order), none) => {
       if @fixed_axes or @radians {

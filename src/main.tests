@@ -103,6 +103,7 @@ test "the options decide what a line means" with scenarios {
       ("--euler xyz --fixed-axes", "90 90 0", 5),
       ("--euler yxz", "90 90 0", 5),
       ("--euler xyz --radians", "-1.57 0 0", 4),
+      ("--euler xyz --fixed-axes --radians", "1.57 1.57 0", 5),
     ] {
       outcome = run_command("d6.die - --tilt-limit 1 {options}", input: line)
       expect outcome.exit_code == 0 and outcome.stderr == ""
