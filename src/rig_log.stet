@@ -144,7 +144,7 @@ pub fn parse_line(line: [u8], format: Format) -> Entry {
   // Nothing else is passed over.
   claim (result is :blank_or_comment) == comments.is_blank_or_comment(line)
 
-  // A damaged line never becomes a roll.
+  // A malformed line never becomes a roll.
   claim if result is :roll(_) { has_numbers(line, field_count_of(format)) }
   claim if result is :roll(_) and format is :quaternion(_) {
     0.97999999999 <= length_of(line) <= 1.02000000001
