@@ -163,6 +163,60 @@ test "a missing file or a wrong definition gives no report" with scenarios {
   })
 }
 
+const unbalanced =
+  "the faces' directions don't balance, so a face may be missing or point the wrong way"
+
+test "a die with a face left out gives no report" with scenarios {
+  with_tool(() => {
+    scenarios.write_file("five.die", Shape.d6.definition().replace("face 6   0  0 -1\n", ""))
+    for log in [example_log.utf8_lossy(), "0 0 0\n0 0 180\n"] {
+      expect run_command("five.die - --tilt-limit 5 --euler zyx", input: log)
+        == refusal("five.die: {unbalanced}")
+    }
+
+    scenarios.write_file("nineteen.die", Shape.d20.definition().cut_text("face 20").0)
+    expect run_command("nineteen.die - --tilt-limit 5 --quaternion wxyz", input: "1 0 0 0\n")
+      == refusal("nineteen.die: {unbalanced}")
+  })
+}
+
+// The directions add up to a length of 0.483 in the first die, and 0.520 in the second.
+test "a die may be a little off balance, whatever its directions' lengths" with scenarios {
+  with_tool(() => {
+    five =
+      "read up\nface 1 0 0 10\nface 2 1 0 0\nface 3 0 1 0\n\t\t\nface 4 0 -1 0\nface 5 -1 0 0\n"
+    log = "0 0 0\n0 0 90\n"
+    scenarios.write_file("near.die", five + "face 6 0.53 0 -1\n")
+    expect run_command("near.die - --tilt-limit 5 --euler zyx", input: log) == CommandResult {
+      stdout: """
+        Rolls: 2
+        Called: 2
+
+        Face  Count
+           1      1
+           2      0
+           3      1
+           4      0
+           5      0
+           6      0
+
+        Chi-square: 4.000
+        Degrees of freedom: 5
+        p-value: 0.5494
+        With fewer than 30 called rolls, this p-value is only rough.
+
+        Too tilted to call (above 5 degrees): 0
+        Malformed lines: 0
+
+        """,
+    }
+
+    scenarios.write_file("far.die", five + "face 6 0.58 0 -1\n")
+    expect run_command("far.die - --tilt-limit 5 --euler zyx", input: log)
+      == refusal("far.die: {unbalanced}")
+  })
+}
+
 test "a log that opens but can't be read gives no report" with scenarios {
   with_tool(() => {
     scenarios.write_file("logs/monday", "0 0 0\n")
