@@ -19,6 +19,16 @@ pub data Face { number: Int, direction: Vector }
 // A face is known by its index in `faces`, since two may have the same number.
 pub type Die { pub readonly reading: Reading, pub readonly faces: List<Face> }
   where min_faces <= faces.size <= max_faces
+  claim imbalance(@faces) <= 0.5
+
+// The length of the sum of the faces' directions. It's 0 for a fair die, and 1 with a face missing.
+fn imbalance(faces: [Face]) -> F64 {
+  vectors.vec3(
+    faces.sum(face => face.direction.x),
+    faces.sum(face => face.direction.y),
+    faces.sum(face => face.direction.z),
+  ).length()
+}
 
 // The face that's nearest vertical after a roll, and how far from vertical it is.
 pub data Landing { face_index: Size, tilt: Angle }

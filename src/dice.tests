@@ -84,6 +84,37 @@ test "the supplied dice have their shapes" {
   }
 }
 
+fn definition_of(directions: [Vector]) -> Text {
+  "read up\n" + directions.map(v => "face 1 {v.x} {v.y} {v.z}\n").join("")
+}
+
+test "a supplied die is refused if any one face is left out or reversed" {
+  directions = each(Shape.all).die().faces.map(face => face.direction)
+  for index, direction in directions {
+    others = directions[..index] + directions[index + 1..]
+    expect parse(definition_of(others)) fails _
+    expect parse(definition_of(others + [-direction])) fails _
+  }
+}
+
+// Turning one face of a balanced die by an angle leaves a sum of 2 sin(angle / 2), which is 0.5 at
+// 28.955024372 degrees.
+test "a face may be off by up to 28.955 degrees, in any direction" (face: u8, heading: i16) {
+  var directions = each(Shape.all).die().faces.map(each_face => each_face.direction)
+  degrees = each(0.0, 28.955024, 28.955025, 100.0)
+  index = Int(face) % directions.size
+  outward = directions[index]
+  across = outward.unit_perpendicular() else panic("it has a length of 1")
+  sideways = across * F64(heading).cos() + outward.cross(across) * F64(heading).sin()
+  turned = outward * degrees.to_radians().cos() + sideways * degrees.to_radians().sin()
+  directions[index] = turned * each(0.001, 1.0, 1000.0)
+  if degrees <= 28.955024 {
+    expect parse(definition_of(directions)).faces.size == directions.size
+  } else {
+    expect parse(definition_of(directions)) fails _
+  }
+}
+
 // Past 20.9 degrees, another face of a d20 may be nearer.
 type SmallTilt = Int where 0 <= it <= 20
 
