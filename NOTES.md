@@ -2,7 +2,6 @@
 
 ## Open questions
 - **Should a last line with no line ending be trusted?** It is, since hand-written logs often end that way. But if a rig dies while it's writing `0 0 179.5`, then `0 0 1` is tallied under a d6's 1 and not its 6, and the exit code is 0. Such a line could be listed as malformed instead.
-- **Should a definition have to be a plausible die?** It doesn't: any 4 to 20 different directions will do, even if two are a hair apart. With the 6 left out of dice/d6.die, the example's p-value goes from 0.02 to 0.78, and the only signs are the missing row and 20 rolls that are tilted by about 90 degrees. Faces that don't enclose a solid, or are within a degree of each other, could be refused instead.
 - **Is a tab a separator, as a comma is?** No, any run of whitespace is one separator, so that columns can be lined up. So a tab-separated row of empty cells is passed over as blank, while `,,` is malformed. Each tab could end a field instead.
 - **Is a quaternion that isn't of length 1 a roll?** It's taken as one if its length is from 0.98 to 1.02, which allows for a rig that prints two decimals. Any other is a malformed line, since a damaged number would otherwise be tallied under some face. A rig that logs scaled integers needs converting first.
 - **Which way is up?** The rig's +z. A log from a rig whose y is up needs converting first.
@@ -17,11 +16,13 @@
 4. Every face number in the report is on the die.
 5. A malformed log line is reported by its line number, and never skipped or tallied.
 6. The statistic and the p-value are those of the printed counts, against a die whose faces are equally likely.
+7. No report is printed for a definition whose faces don't balance, and every die in dice/ is accepted.
 
 ## Other rules
 - Counts are printed in the order that the faces are defined, including those that never came up.
 - A printed number may be any whole number, including 0 or a negative one. It's reported by its value, so a percentile die's `00` is shown as 0.
-- A definition is refused if two faces point exactly the same way, if it doesn't say how the die is read, or if it isn't UTF-8, even in a comment.
+- A definition is refused if two faces point exactly the same way, if it doesn't say how the die is read, or if it isn't UTF-8, even in a comment. One that also doesn't balance is refused for its other mistake.
+- Faces that balance needn't enclose a solid, and may be a hair apart.
 - The tilt limit is from 0 to 180 degrees, with at most nine decimals.
 - A tilt is printed to three decimals, or in full if it would then seem to be within the limit.
 - Line numbers count blank lines and comments. A header row is malformed unless it's made a comment, and so are `#N/A`, `nan`, `inf` and a field that commas leave empty.

@@ -18,7 +18,9 @@ test "a roll at the limit is called, and one just above it is listed" {
 
 test "when tied faces are on either side of the limit, the roll is called" {
   // The 1 is 45 degrees from vertical, and the 2 is a billionth of a degree nearer.
-  die = dice.parse("read up\nface 1 1 0 1\nface 2 -1 0 1.000000000035\nface 3 0 1 0\nface 4 0 -1 0")
+  die = dice.parse(
+    "read up\nface 1 1 0 1\nface 2 -1 0 1.000000000035\nface 3 0 1 -1\nface 4 0 -1 -1"
+  )
   var audit = Audit(die, 44.999999999)
   audit.record(:roll(geometry.Orientation { parts: [0.0, 0.0, 0.0, 1.0] }))
   expect counts(audit) == [1, 0, 0, 0] and audit.tilted.is_empty()

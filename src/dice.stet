@@ -5,6 +5,7 @@ import ./geometry { Angle, Orientation, Vector }
 
 const min_faces = 4
 const max_faces = 20
+const max_imbalance = 0.5
 
 // Which face gives a roll's result: the one on top, or the one that the die rests on.
 // `vertical_z` is which way that face points along the rig's z axis.
@@ -67,6 +68,7 @@ pub type DefinitionError =
   | too_many_faces(line_number: Int)
   | too_few_faces
   | no_reading
+  | unbalanced
 
 DefinitionError is Shown {
   fn text(self) -> LogLine {
@@ -79,6 +81,8 @@ DefinitionError is Shown {
       :too_many_faces(n) => "line {n}: a die has at most {max_faces} faces"
       :too_few_faces => "a die has at least {min_faces} faces"
       :no_reading => "expected a line that says 'read up' or 'read down'"
+      :unbalanced =>
+        "the faces' directions don't balance, so a face may be missing or point the wrong way"
     }
   }
 }
@@ -160,5 +164,6 @@ pub fn parse(definition: Str) -> Die {
 
   reading = stated_reading else fail DefinitionError.no_reading
   if faces.size < min_faces { fail DefinitionError.too_few_faces }
+  if not (imbalance(faces) <= max_imbalance) { fail DefinitionError.unbalanced }
   Die { reading, faces }
 }

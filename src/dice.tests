@@ -3,10 +3,13 @@ import ./samples { Shape }
 
 const three_faces = "read down\nface 1 1 1 1\nface 2 1 -1 -1\nface 3 -1 1 -1\n"
 
-fn fan_of_faces(count: Int) -> Text {
-  var definition = "read up\n"
-  for number in 1..=count { definition.add("face {number} {number} 0 1\n") }
-  definition
+fn definition_of(directions: [Vector]) -> Text {
+  "read up\n" + directions.map(v => "face 1 {v.x} {v.y} {v.z}\n").join("")
+}
+
+fn ring_of_faces(count: Size) -> Text {
+  angles = List.filled_by(count, index => (360.0 * F64(index) / F64(count)).to_radians())
+  definition_of(angles.map(angle => vectors.vec3(angle.cos(), 0.0, angle.sin())))
 }
 
 test "a definition gives the reading, and each face's number and unit direction" {
@@ -25,9 +28,9 @@ test "a definition gives the reading, and each face's number and unit direction"
 
 test "a die has from 4 to 20 faces" {
   count = each(4..21)
-  expect parse(fan_of_faces(count)).faces.size == count
-  expect parse(fan_of_faces(3)) fails :too_few_faces
-  expect parse(fan_of_faces(21)) fails :too_many_faces(22)
+  expect parse(ring_of_faces(count)).faces.size == count
+  expect parse(ring_of_faces(3)) fails :too_few_faces
+  expect parse(ring_of_faces(21)) fails :too_many_faces(22)
 }
 
 test "a mistake is refused with its line number" {
@@ -37,6 +40,7 @@ test "a mistake is refused with its line number" {
   expect parse(three_faces + "face 4 0 0 0") fails :no_direction(5)
   expect parse(three_faces + "\nface 4 0.3 0.3 0.3") fails :repeated_direction(6)
   expect parse("face 1 0 0 1") fails :no_reading
+  expect parse(three_faces.replace("read down", "") + "face 4 0 0 1") fails :no_reading
 }
 
 test "a face needs a whole number and three finite ones" {
@@ -59,14 +63,14 @@ test message {
 
 test "a face points the way that it's written, at any length" (x: i8, y: i8, z: i8) {
   power = each(-300, 0, 300)
-  definition = "face 4 {x}e{power} {y}e{power} {z}e{power}\n" + three_faces
+  definition = "face 9 {x}e{power} {y}e{power} {z}e{power}\n"
+    + "face 10 {-Int(x)} {-Int(y)} {-Int(z)}\n"  // This balances it.
+    + Shape.d8.definition()
   written = vectors.vec3(F64(x), F64(y), F64(z))
   if written.length() == 0.0 {
     expect parse(definition) fails :no_direction(1)
-  } else if Int(x).abs() == Int(y).abs() == Int(z).abs()
-      and Int(x) * y * z > 0
-      and (x > 0 or y > 0) {
-    expect parse(definition) fails :repeated_direction(_)  // It's one of the other three.
+  } else if Int(x).abs() == Int(y).abs() == Int(z).abs() {
+    expect parse(definition) fails :repeated_direction(_)  // It's one of the d8's.
   } else {
     expect (parse(definition).faces[0].direction - written / written.length()).length() < 1e-14
   }
@@ -84,16 +88,20 @@ test "the supplied dice have their shapes" {
   }
 }
 
-fn definition_of(directions: [Vector]) -> Text {
-  "read up\n" + directions.map(v => "face 1 {v.x} {v.y} {v.z}\n").join("")
-}
-
 test "a supplied die is refused if any one face is left out or reversed" {
-  directions = each(Shape.all).die().faces.map(face => face.direction)
+  shape = each(Shape.all)
+  directions = shape.die().faces.map(face => face.direction)
   for index, direction in directions {
     others = directions[..index] + directions[index + 1..]
-    expect parse(definition_of(others)) fails _
-    expect parse(definition_of(others + [-direction])) fails _
+
+    // Any other mistake is named before the balance is. Only a d4 has no opposite faces.
+    if shape == :d4 {
+      expect parse(definition_of(others)) fails :too_few_faces
+      expect parse(definition_of(others + [-direction])) fails :unbalanced
+    } else {
+      expect parse(definition_of(others)) fails :unbalanced
+      expect parse(definition_of(others + [-direction])) fails :repeated_direction(_)
+    }
   }
 }
 
@@ -111,8 +119,13 @@ test "a face may be off by up to 28.955 degrees, in any direction" (face: u8, he
   if degrees <= 28.955024 {
     expect parse(definition_of(directions)).faces.size == directions.size
   } else {
-    expect parse(definition_of(directions)) fails _
+    expect parse(definition_of(directions)) fails :unbalanced
   }
+}
+
+test "mistakes that cancel out aren't noticed" {
+  directions = Shape.d6.die().faces.map(face => face.direction)
+  expect parse(definition_of(directions[1..5])).faces.size == 4
 }
 
 // Past 20.9 degrees, another face of a d20 may be nearer.
