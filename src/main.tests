@@ -52,6 +52,49 @@ test "a log with every kind of line" with scenarios {
   })
 }
 
+test "a tab-separated row of empty cells is listed" with scenarios {
+  with_tool(() => {
+    summary = """
+      Rolls: 2
+      Called: 2
+
+      Face  Count
+         1      1
+         2      0
+         3      0
+         4      0
+         5      0
+         6      1
+
+      Chi-square: 4.000
+      Degrees of freedom: 5
+      p-value: 0.5494
+      With fewer than 30 called rolls, this p-value is only rough.
+
+      Too tilted to call (above 5 degrees): 0
+
+      """
+    stderr = "die-audit: the report lists malformed lines, starting at line 2\n"
+
+    angles = "0\t0\t0\n\t\t\n\n   \n\t# paused\n0\t\t0\t180\n"
+    expect run_command("d6.die - --tilt-limit 5 --euler zyx", input: angles) == CommandResult {
+      exit_code: 1,
+      stderr,
+      stdout: summary + "Malformed lines: 1\n  line 2: expected 3 fields, but found 0\n",
+    }
+
+    parts = "1\t0\t0\t0\r\n\t\t\t\r\n\r\n \t \r\n0\t1\t0\t0"
+    expect run_command("d6.die - --tilt-limit 5 --quaternion wxyz", input: parts) == CommandResult {
+      exit_code: 1,
+      stderr,
+      stdout: summary
+        + "Malformed lines: 2\n"
+        + "  line 2: expected 4 fields, but found 0\n"
+        + "  line 4: expected 4 fields, but found 0\n",
+    }
+  })
+}
+
 test "the example prints what README.md shows" with scenarios {
   with_tool(() => {
     outcome = run_command("d6.die - --tilt-limit 5 --euler zyx", input: example_log)
