@@ -141,8 +141,10 @@ spec fn length_of(line: [u8]) -> F64 {
 }
 
 pub fn parse_line(line: [u8], format: Format) -> Entry {
-  // Nothing else is passed over.
-  claim (result is :blank_or_comment) == comments.is_blank_or_comment(line)
+  // Comments are passed over, and so are blank lines with no tab. Nothing else is.
+  spec is_blank = line.word_list().is_empty()
+  claim (result is :blank_or_comment)
+    == if is_blank { not line.has('\t') } else { comments.is_blank_or_comment(line) }
 
   // A malformed line never becomes a roll.
   claim if result is :roll(_) { has_numbers(line, field_count_of(format)) }

@@ -96,6 +96,19 @@ test "a field of a number's characters isn't always a number" {
   expect parse_line("0, {field}, 0", zyx) == :malformed(:not_a_number(2))
 }
 
+test "a line of whitespace is malformed exactly when it has a tab" {
+  (format, field_count) = each((zyx, 3), (wxyz, 4))
+  var line = ""
+  for _ in 0..3 { line.add(each("", " ", "\t", "\r", "\u{c}")) }
+  if line.has('\t') {
+    expect parse_line(line, format) == :malformed(:wrong_field_count(field_count, 0))
+  } else {
+    expect parse_line(line, format) == :blank_or_comment
+  }
+
+  expect parse_line("{line}# paused{line}", format) == :blank_or_comment
+}
+
 test parse_line {
   "", wxyz                        => :blank_or_comment
   "# batch 7", zyx                => :blank_or_comment
