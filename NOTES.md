@@ -2,7 +2,6 @@
 
 ## Open questions
 - **Should a last line with no line ending be trusted?** It is, since hand-written logs often end that way. But if a rig dies while it's writing `0 0 179.5`, then `0 0 1` is tallied under a d6's 1 and not its 6, and the exit code is 0. Such a line could be listed as malformed instead.
-- **Is a tab a separator, as a comma is?** No, any run of whitespace is one separator, so that columns can be lined up. So a tab-separated row of empty cells is passed over as blank, while `,,` is malformed. Each tab could end a field instead.
 - **Is a quaternion that isn't of length 1 a roll?** It's taken as one if its length is from 0.98 to 1.02, which allows for a rig that prints two decimals. Any other is a malformed line, since a damaged number would otherwise be tallied under some face. A rig that logs scaled integers needs converting first.
 - **Which way is up?** The rig's +z. A log from a rig whose y is up needs converting first.
 - **Should a malformed line stop the audit?** It doesn't. The other lines are audited, the report lists it, and the exit code is 1.
@@ -17,6 +16,7 @@
 5. A malformed log line is reported by its line number, and never skipped or tallied.
 6. The statistic and the p-value are those of the printed counts, against a die whose faces are equally likely.
 7. No report is printed for a definition whose faces don't balance, and every die in dice/ is accepted.
+8. A log line is passed over only if it's a comment, or is blank and has no tab.
 
 ## Other rules
 - Counts are printed in the order that the faces are defined, including those that never came up.
@@ -26,6 +26,7 @@
 - The tilt limit is from 0 to 180 degrees, with at most nine decimals.
 - A tilt is printed to three decimals, or in full if it would then seem to be within the limit.
 - Line numbers count blank lines and comments. A header row is malformed unless it's made a comment, and so are `#N/A`, `nan`, `inf` and a field that commas leave empty.
+- Between numbers, a run of whitespace is one separator, even if it has several tabs, so that columns can be lined up.
 - Lines end with LF or CR LF. CR alone doesn't end one, so a log of several rolls that uses it is one malformed line.
 - With fewer than five called rolls for each face on average, the p-value comes with a warning. With none there's no test, which isn't an error.
 - A p-value is printed to four significant digits, or as "below 1e-300".

@@ -37,6 +37,7 @@ Problem is Shown {
   }
 }
 
+// A blank line that has a tab is malformed.
 pub type Entry = roll(Orientation) | malformed(Problem) | blank_or_comment
 
 // Splits a line at its commas, or at whitespace if it has none. An empty field is kept, so that a
@@ -46,6 +47,9 @@ fn split_fields(line: [u8]) -> List<[u8]> {
 
   if line.has(',') { line.split(',').map(field => field.trim()) } else { line.words().list() }
 }
+
+// In a tab-separated log, a reading that the rig missed leaves only whitespace.
+fn is_empty_row(line: [u8]) -> Bool { line.has('\t') and line.words().first() is none }
 
 fn parse_numbers(line: [u8], count: Size) -> List<F64> {
   claim succeeds == has_numbers(line, count)
@@ -165,7 +169,7 @@ pub fn parse_line(line: [u8], format: Format) -> Entry {
     format is :quaternion(_) and has_numbers(line, 4) and not (0.98 <= length_of(line) <= 1.02)
   }
 
-  if comments.is_blank_or_comment(line) { return :blank_or_comment }
+  if comments.is_blank_or_comment(line) and not is_empty_row(line) { return :blank_or_comment }
   orientation = match format {
     :quaternion(order) => parse_quaternion(line, order)
     :euler(order, axes, unit) => parse_euler(line, order, axes, unit)
