@@ -16,14 +16,14 @@ test "a roll at the limit is called, and one just above it is listed" {
   expect audit.tilted == [TiltedRoll { line_number: 2, number: 5, tilt: 7.300000001 }]
 }
 
-test "when tied faces are on either side of the limit, the roll is called" {
+test "when tied faces are on either side of the limit, the one within it is tallied" {
   // The 1 is 45 degrees from vertical, and the 2 is a billionth of a degree nearer.
   die = dice.parse(
     "read up\nface 1 1 0 1\nface 2 -1 0 1.000000000035\nface 3 0 1 -1\nface 4 0 -1 -1"
   )
   var audit = Audit(die, 44.999999999)
   audit.record(:roll(geometry.Orientation { parts: [0.0, 0.0, 0.0, 1.0] }))
-  expect counts(audit) == [1, 0, 0, 0] and audit.tilted.is_empty()
+  expect counts(audit) == [0, 1, 0, 0] and audit.tilted.is_empty()
 }
 
 test "faces with the same number have their own tallies" {

@@ -164,6 +164,61 @@ test "turning a die on the table doesn't change which of two tied faces is talli
   })
 }
 
+// Line 1 has the 1 at 50.000000001 degrees and the 3 at 50. Line 2 has both at 45.
+test "a tied face that's above the limit isn't tallied, but may be named" with scenarios {
+  with_tool(() => {
+    log = "0 24.627121692138 45.000000000596\n0 0 45\n"
+    expect run_command("d6.die - --tilt-limit 50 --euler zyx", input: log) == CommandResult {
+      stdout: """
+        Rolls: 2
+        Called: 2
+
+        Face  Count
+           1      1
+           2      0
+           3      1
+           4      0
+           5      0
+           6      0
+
+        Chi-square: 4.000
+        Degrees of freedom: 5
+        p-value: 0.5494
+        With fewer than 30 called rolls, this p-value is only rough.
+
+        Too tilted to call (above 50 degrees): 0
+        Malformed lines: 0
+
+        """,
+    }
+
+    expect run_command("d6.die - --tilt-limit 49 --euler zyx", input: log) == CommandResult {
+      stdout: """
+        Rolls: 2
+        Called: 1
+
+        Face  Count
+           1      1
+           2      0
+           3      0
+           4      0
+           5      0
+           6      0
+
+        Chi-square: 5.000
+        Degrees of freedom: 5
+        p-value: 0.4159
+        With fewer than 30 called rolls, this p-value is only rough.
+
+        Too tilted to call (above 49 degrees): 1
+          line 1: 50 degrees from face 1
+        Malformed lines: 0
+
+        """,
+    }
+  })
+}
+
 test "an empty log has no test" with scenarios {
   with_tool(() => {
     outcome = run_command("d6.die - --tilt-limit 1 --euler zyx")
