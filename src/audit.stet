@@ -142,10 +142,10 @@ pub fn Audit.record(edit self, entry: Entry) {
     }
   }
 
-  // It never counts toward a face that's above the limit by more than the width of a tie.
+  // It never counts toward a face that's above the limit, even one that ties with the best.
   claim if entry is :roll(orientation) {
     every index, face in @die.faces {
-      if @die.tilt_of(face, orientation) > @tilt_limit + 0.000000001 {
+      if @die.tilt_of(face, orientation) > @tilt_limit {
         @tallies[index].count == (old @tallies)[index].count
       }
     }

@@ -26,6 +26,41 @@ test "when tied faces are on either side of the limit, the one within it is tall
   expect counts(audit) == [0, 1, 0, 0] and audit.tilted.is_empty()
 }
 
+// A die with three faces that are tilted by these billionths of a degree, and their opposites.
+fn die_tilted_by(tilts: [Int]) -> Die {
+  var definition = "read up\n"
+  for index, billionths in tilts {
+    (tilt, heading) = ((F64(billionths) * 1e-9).to_radians(), (120.0 * F64(index)).to_radians())
+    (x, y, z) = (tilt.sin() * heading.cos(), tilt.sin() * heading.sin(), tilt.cos())
+    definition.add("face {index} {x} {y} {z}\nface -1 {-x} {-y} {-z}\n")
+  }
+
+  dice.parse(definition)
+}
+
+type AcuteTilt = Int where 1 <= it <= 89
+
+test "a tie goes to the first face within the limit, or names the first if there's none" (
+  degrees: AcuteTilt,
+) {
+  base = degrees * 1_000_000_000
+  tilts = [base + each(0..3), base + each(0..3), base + each(0..3)]
+  limit = base + each(-1..3)
+  var audit = Audit(die_tilted_by(tilts), geometry.Degrees.units(limit))
+  audit.record(:roll(geometry.Orientation { parts: [0.0, 0.0, 0.0, 1.0] }))
+
+  least = tilts.min() else panic("there are three")
+  tied = [0, 1, 2].filter(number => tilts[number] - least <= 1)
+  called = audit.tallies.values().filter(tally => tally.count > 0)
+  if tied.first_where(number => tilts[number] <= limit) is some(number) {
+    expect called == [Tally { number, count: 1 }] and audit.tilted.is_empty()
+  } else {
+    tilt = geometry.Degrees.units(least)
+    expect called.is_empty()
+    expect audit.tilted == [TiltedRoll { line_number: 1, number: tied[0], tilt }]
+  }
+}
+
 test "faces with the same number have their own tallies" {
   die = dice.parse("read up\nface 1 0 0 1\nface 2 0 1 0\nface 1 0 0 -1\nface 2 0 -1 0")
   var audit = Audit(die, 0)
