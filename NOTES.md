@@ -6,7 +6,6 @@
 - **Which way is up?** The rig's +z. A log from a rig whose y is up needs converting first.
 - **Should a malformed line stop the audit?** It doesn't. The other lines are audited, the report lists it, and the exit code is 1.
 - **What if two faces have the same number,** as on a d20 that's marked 0 to 9 twice? Each face has its own tally, and the test is of the faces, so a bias between the two is still found.
-- **What if two faces are equally near vertical, and within the limit?** The spec has that roll tallied, so it goes to the one that's defined first. Tilts that round to within a billionth of a degree of each other count as equal. It takes a limit of at least half the angle between two faces: 45 degrees for a d6, or about 20.9 for a d20.
 
 ## Rules that must always hold
 1. No roll is lost or counted twice. Each is tallied under exactly one face or listed as too tilted, and the tallies add up to the rolls that weren't listed.
@@ -17,6 +16,7 @@
 6. The statistic and the p-value are those of the printed counts, against a die whose faces are equally likely.
 7. No report is printed for a definition whose faces don't balance, and every die in dice/ is accepted.
 8. A log line is passed over only if it's a comment, or is blank and has no tab.
+9. A roll never counts toward a face whose tilt is above the limit.
 
 ## Other rules
 - Counts are printed in the order that the faces are defined, including those that never came up.
@@ -24,6 +24,7 @@
 - A definition is refused if two faces point exactly the same way, if it doesn't say how the die is read, or if it isn't UTF-8, even in a comment. One that also doesn't balance is refused for its other mistake.
 - Faces that balance needn't enclose a solid, and may be a hair apart.
 - The tilt limit is from 0 to 180 degrees, with at most nine decimals.
+- A face ties with the best one if their rounded tilts are within a billionth of a degree. A called roll goes to the first tied face that's within the limit. A listed roll has the least tilt, and names the first tied face. Calling a tie takes a limit of at least half the angle between two faces: 45 degrees for a d6, or about 20.9 for a d20.
 - A tilt is printed to three decimals, or in full if it would then seem to be within the limit.
 - Line numbers count blank lines and comments. A header row is malformed unless it's made a comment, and so are `#N/A`, `nan`, `inf` and a field that commas leave empty.
 - Between numbers, a run of whitespace is one separator, even if it has several tabs, so that columns can be lined up.

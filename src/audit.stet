@@ -34,7 +34,7 @@ pub type Audit {
   // What's listed under a line's number is true of that line.
   claim every roll in @tilted {
     1 <= roll.line_number <= @entries.size
-      and landing_of(@die, @entries[roll.line_number - 1]) is some(landing)
+      and landing_of(@die, @tilt_limit, @entries[roll.line_number - 1]) is some(landing)
       and roll.tilt == landing.tilt
       and roll.number == @die.faces[landing.face_index].number
   }
@@ -61,19 +61,19 @@ pub type Audit {
 
 // Only claims call this. It isn't a spec function, since then `landing` would have to be proved
 // never to panic.
-fn landing_of(die: Die, entry: Entry) -> dice.Landing? {
+fn landing_of(die: Die, tilt_limit: Angle, entry: Entry) -> dice.Landing? {
   :roll(orientation) = entry else return none
-  die.landing(orientation)
+  die.landing(orientation, tilt_limit)
 }
 
 spec fn is_called_as(face_index: Int, die: Die, tilt_limit: Angle, entry: Entry) -> Bool {
-  landing_of(die, entry) is some(landing)
+  landing_of(die, tilt_limit, entry) is some(landing)
     and landing.face_index == face_index
     and landing.tilt <= tilt_limit
 }
 
 spec fn is_too_tilted(die: Die, tilt_limit: Angle, entry: Entry) -> Bool {
-  landing_of(die, entry) is some(landing) and landing.tilt > tilt_limit
+  landing_of(die, tilt_limit, entry) is some(landing) and landing.tilt > tilt_limit
 }
 
 // The line numbers of the entries that pass the test, in order.
@@ -120,7 +120,7 @@ pub fn Audit.record(edit self, entry: Entry) {
 
   // A roll above the limit is listed. Any other adds one to its best face, and to no other.
   claim if entry is :roll(orientation) {
-    landing = @die.landing(orientation)
+    landing = @die.landing(orientation, @tilt_limit)
     if landing.tilt > @tilt_limit {
       number = @die.faces[landing.face_index].number
       @tilted == old @tilted + [TiltedRoll { line_number: @line_count, number, tilt: landing.tilt }]
@@ -157,7 +157,7 @@ pub fn Audit.record(edit self, entry: Entry) {
     :blank_or_comment => {}
     :malformed(problem) => @malformed.push(MalformedLine { line_number: @line_count, problem })
     :roll(orientation) => {
-      landing = @die.landing(orientation)
+      landing = @die.landing(orientation, @tilt_limit)
       @roll_count += 1
       if landing.tilt > @tilt_limit {
         number = @die.faces[landing.face_index].number

@@ -40,22 +40,30 @@ pub fn Die.tilt_of(self, face: Face, orientation: Orientation) -> Angle {
   geometry.angle_between(orientation.rotate(face.direction), vertical)
 }
 
-pub fn Die.landing(self, orientation: Orientation) -> Landing {
+pub fn Die.landing(self, orientation: Orientation, tilt_limit: Angle) -> Landing {
   // The tilt is the least of any face's.
   claim any face in @faces { result.tilt == @tilt_of(face, orientation) }
   claim every face in @faces { result.tilt <= @tilt_of(face, orientation) }
 
-  // Faces within a billionth of a degree of that are tied, and the first of them is chosen.
+  // Faces within a billionth of a degree of that are tied. The first of them that's within the
+  // limit is chosen, or the first of them all if none is.
   claim result.face_index < @faces.size
   claim @tilt_of(@faces[result.face_index], orientation) <= result.tilt + 0.000000001
+  claim if result.tilt <= tilt_limit {
+    @tilt_of(@faces[result.face_index], orientation) <= tilt_limit
+  }
+
   claim every face in @faces[..result.face_index] {
     @tilt_of(face, orientation) > result.tilt + 0.000000001
+      or result.tilt <= tilt_limit < @tilt_of(face, orientation)
   }
 
   tilts = @faces.map(face => @tilt_of(face, orientation))
   least = tilts.min() else panic("a die has faces")
-  face_index = tilts.find_where(tilt => tilt <= least + geometry.rounding_step)
-    else panic("the least tilt is one of them")
+  widest_tie = least + geometry.rounding_step
+  greatest_allowed = if least <= tilt_limit { min(widest_tie, tilt_limit) } else { widest_tie }
+  face_index =
+    tilts.find_where(tilt => tilt <= greatest_allowed) else panic("the least tilt is one of them")
   Landing { face_index, tilt: least }
 }
 

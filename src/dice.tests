@@ -128,13 +128,17 @@ test "mistakes that cancel out aren't noticed" {
   expect parse(definition_of(directions[1..5])).faces.size == 4
 }
 
+// One lists every roll that isn't flat, and the other calls them all.
+const extreme_limits: List<Angle> = [0, 180]
+
 // Past 20.9 degrees, another face of a d20 may be nearer.
 type SmallTilt = Int where 0 <= it <= 20
 
 test "a tipped die shows the same face, at exactly that tilt" (spin: i16, tilt: SmallTilt) {
+  limit = each(extreme_limits)
   die = each(Shape.all).die()
   for face_index in 0..die.faces.size {
-    landing = die.landing(samples.showing(die, face_index, F64(spin), F64(tilt)))
+    landing = die.landing(samples.showing(die, face_index, F64(spin), F64(tilt)), limit)
     expect landing.face_index == face_index
     expect landing.tilt.units == tilt * 1_000_000_000
   }
@@ -145,20 +149,25 @@ fn turned_about_x(degrees: F64) -> Orientation {
 }
 
 test "an orientation turns the die, and not the rig" {
+  limit = each(extreme_limits)
+
   // A quarter turn about x brings +y, which is the 3, to the top, and the 4 to the bottom.
   read_down = parse(Shape.d6.definition().replace("read up", "read down"))
-  expect Shape.d6.die().landing(turned_about_x(80.0)) == Landing { face_index: 2, tilt: 10 }
-  expect read_down.landing(turned_about_x(80.0)) == Landing { face_index: 3, tilt: 10 }
+  expect Shape.d6.die().landing(turned_about_x(80.0), limit) == Landing { face_index: 2, tilt: 10 }
+  expect read_down.landing(turned_about_x(80.0), limit) == Landing { face_index: 3, tilt: 10 }
 }
 
 test "a die on its edge shows the face that's defined first" {
+  limit = each(extreme_limits)
   die = Shape.d6.die()
-  expect die.landing(turned_about_x(each(45.0, -45.0))) == Landing { face_index: 0, tilt: 45 }
-  expect die.landing(turned_about_x(135.0)) == Landing { face_index: 2, tilt: 45 }
+  expect die.landing(turned_about_x(each(45.0, -45.0)), limit)
+    == Landing { face_index: 0, tilt: 45 }
+  expect die.landing(turned_about_x(135.0), limit) == Landing { face_index: 2, tilt: 45 }
 }
 
 test "a die that's just past its edge shows the later face" {
-  expect Shape.d6.die().landing(turned_about_x(45.000000001))
+  limit = each(extreme_limits)
+  expect Shape.d6.die().landing(turned_about_x(45.000000001), limit)
     == Landing { face_index: 2, tilt: 44.999999999 }
 }
 
@@ -178,6 +187,7 @@ fn on_edge(die: Die, a: Face, b: Face, spin_degrees: F64, tilt_degrees: F64) -> 
 
 // A tilt that's half a billionth past a whole one may be rounded either way.
 test "two equally tilted faces tie, however their tilts are rounded" (spin: i16, billionths: u16) {
+  limit = each(extreme_limits)
   shape = each(Shape.all)
   die = shape.die()
   tilt = (shape.neighbor_degrees / 2.0).ceil() + (F64(billionths) + each(0.0, 0.5)) * 1e-9
@@ -185,7 +195,7 @@ test "two equally tilted faces tie, however their tilts are rounded" (spin: i16,
     for index, face in die.faces[..later_index] {
       apart = space.angle_between(face.direction, later.direction).to_degrees()
       if not apart.is_near(shape.neighbor_degrees, 1e-8) { continue }
-      landing = die.landing(on_edge(die, face, later, F64(spin), tilt))
+      landing = die.landing(on_edge(die, face, later, F64(spin), tilt), limit)
       expect landing.face_index == index
       expect F64(landing.tilt.units).is_near(tilt * 1e9, 0.51)
     }
