@@ -1,11 +1,7 @@
 # Notes
 
 ## Open questions
-- **Should a last line with no line ending be trusted?** It is, since hand-written logs often end that way. But if a rig dies while it's writing `0 0 179.5`, then `0 0 1` is tallied under a d6's 1 and not its 6, and the exit code is 0. Such a line could be listed as malformed instead.
-- **Is a quaternion that isn't of length 1 a roll?** It's taken as one if its length is from 0.98 to 1.02, which allows for a rig that prints two decimals. Any other is a malformed line, since a damaged number would otherwise be tallied under some face. A rig that logs scaled integers needs converting first.
-- **Which way is up?** The rig's +z. A log from a rig whose y is up needs converting first.
-- **Should a malformed line stop the audit?** It doesn't. The other lines are audited, the report lists it, and the exit code is 1.
-- **What if two faces have the same number,** as on a d20 that's marked 0 to 9 twice? Each face has its own tally, and the test is of the faces, so a bias between the two is still found.
+None.
 
 ## Rules that must always hold
 1. No roll is lost or counted twice. Each is tallied under exactly one face or listed as too tilted, and the tallies add up to the rolls that weren't listed.
@@ -20,14 +16,20 @@
 
 ## Other rules
 - Counts are printed in the order that the faces are defined, including those that never came up.
+- Faces with the same number, as on a d20 that's marked 0 to 9 twice, each have their own tally. The test is of the faces, so a bias between the two is still found.
 - A printed number may be any whole number, including 0 or a negative one. It's reported by its value, so a percentile die's `00` is shown as 0.
 - A definition is refused if two faces point exactly the same way, if it doesn't say how the die is read, or if it isn't UTF-8, even in a comment. One that also doesn't balance is refused for its other mistake.
 - Faces that balance needn't enclose a solid, and may be a hair apart.
+- Up is the rig's +z. A log from a rig whose y is up needs converting first.
+- A quaternion is a roll if its length is from 0.98 to 1.02, which allows for a rig that prints two decimals. Any other is a malformed line, so a log of scaled integers needs converting first.
+- A repeated option takes its last value.
 - The tilt limit is from 0 to 180 degrees, with at most nine decimals.
 - A face ties with the best one if their rounded tilts are within a billionth of a degree. A called roll goes to the first tied face that's within the limit. A listed roll has the least tilt, and names the first tied face. Calling a tie takes a limit of at least half the angle between two faces: 45 degrees for a d6, or about 20.9 for a d20.
 - A tilt is printed to three decimals, or in full if it would then seem to be within the limit.
+- A malformed line doesn't stop the audit. The other lines are audited, the report lists it, and the exit code is 1.
 - Line numbers count blank lines and comments. A header row is malformed unless it's made a comment, and so are `#N/A`, `nan`, `inf` and a field that commas leave empty.
 - Between numbers, a run of whitespace is one separator, even if it has several tabs, so that columns can be lined up.
 - Lines end with LF or CR LF. CR alone doesn't end one, so a log of several rolls that uses it is one malformed line.
+- A last line with no line ending is trusted, since hand-written logs often end that way. So if a rig dies while it's writing `0 0 179.5`, then `0 0 1` is tallied, and the exit code is 0.
 - With fewer than five called rolls for each face on average, the p-value comes with a warning. With none there's no test, which isn't an error.
 - A p-value is printed to four significant digits, or as "below 1e-300".
