@@ -13,6 +13,9 @@ None.
 7. No report is printed for a definition whose faces don't balance, and every die in dice/ is accepted.
 8. A log line is passed over only if it's a comment, or is blank and has no tab.
 9. A roll never counts toward a face whose tilt is above the limit.
+10. With `--by-die`, each roll counts toward the die that its line names, and no other. The dice's rolls and counts add up to the pooled ones.
+11. A tested die's counts, statistic and p-value are those that its rolls would get alone.
+12. A die fails exactly when Holm's method says so. An untested die never fails, and changes no other's verdict.
 
 ## Other rules
 - Counts are printed in the order that the faces are defined, including those that never came up.
@@ -33,3 +36,8 @@ None.
 - A last line with no line ending is trusted, since hand-written logs often end that way. So if a rig dies while it's writing `0 0 179.5`, then `0 0 1` is tallied, and the exit code is 0.
 - With fewer than five called rolls for each face on average, the p-value comes with a warning. With none there's no test, which isn't an error.
 - A p-value is printed to four significant digits, or as "below 1e-300".
+- With `--by-die`, a line's field count is checked first, then its name, then its numbers. A malformed line belongs to no die, and creates none.
+- A name may look like a number. So a quaternion log with no names, if it's read with `--euler` and `--by-die`, has its first parts taken for names wherever they're whole numbers.
+- The table of dice always has its heading, even with no rows. It has a column for each face, so two faces with the same number have two columns with the same heading.
+- If two faces of a failed die are equally far from their fair share, the one that's defined first is named.
+- For a p-value that's exactly at its bound in Holm's method, rounding may go either way.
