@@ -22,7 +22,7 @@ pub type Audit {
 }
   // The counts and lists are those of the entries, with none lost, repeated or out of order.
   claim @line_count == @entries.size
-  claim @roll_count == @entries.count(entry => entry is :roll(_))
+  claim @roll_count == @entries.count(entry => entry is :roll(_, _))
   claim every index, tally in @tallies {
     tally.count == @entries.count(entry => is_called_as(index, @die, @tilt_limit, entry))
   }
@@ -62,7 +62,7 @@ pub type Audit {
 // Only claims call this. It isn't a spec function, since then `landing` would have to be proved
 // never to panic.
 fn landing_of(die: Die, tilt_limit: Angle, entry: Entry) -> dice.Landing? {
-  :roll(orientation) = entry else return none
+  :roll(orientation, _) = entry else return none
   die.landing(orientation, tilt_limit)
 }
 
@@ -105,7 +105,7 @@ pub fn Audit.record(edit self, entry: Entry) {
   claim identical(@entries, old @entries + [entry])
   claim @line_count == old @line_count + 1
   claim identical(@die, old @die) and @tilt_limit == old @tilt_limit
-  claim @roll_count == old @roll_count + if entry is :roll(_) { 1 } else { 0 }
+  claim @roll_count == old @roll_count + if entry is :roll(_, _) { 1 } else { 0 }
 
   // A malformed line is listed under its number, and no other line is.
   claim @malformed
@@ -116,10 +116,10 @@ pub fn Audit.record(edit self, entry: Entry) {
     }
 
   // Only a roll is tallied or listed as tilted.
-  claim entry is :roll(_) or (@tilted == old @tilted and @tallies == old @tallies)
+  claim entry is :roll(_, _) or (@tilted == old @tilted and @tallies == old @tallies)
 
   // A roll above the limit is listed. Any other adds one to its best face, and to no other.
-  claim if entry is :roll(orientation) {
+  claim if entry is :roll(orientation, _) {
     landing = @die.landing(orientation, @tilt_limit)
     if landing.tilt > @tilt_limit {
       number = @die.faces[landing.face_index].number
@@ -134,7 +134,7 @@ pub fn Audit.record(edit self, entry: Entry) {
 
   // Whichever face is best, a roll is never listed while some face is within the limit, and never
   // tallied while none is.
-  claim if entry is :roll(orientation) {
+  claim if entry is :roll(orientation, _) {
     if any face in @die.faces { @die.tilt_of(face, orientation) <= @tilt_limit } {
       @tilted == old @tilted
     } else {
@@ -143,7 +143,7 @@ pub fn Audit.record(edit self, entry: Entry) {
   }
 
   // It never counts toward a face that's above the limit, even one that ties with the best.
-  claim if entry is :roll(orientation) {
+  claim if entry is :roll(orientation, _) {
     every index, face in @die.faces {
       if @die.tilt_of(face, orientation) > @tilt_limit {
         @tallies[index].count == (old @tallies)[index].count
@@ -156,7 +156,7 @@ pub fn Audit.record(edit self, entry: Entry) {
   match entry {
     :blank_or_comment => {}
     :malformed(problem) => @malformed.push(MalformedLine { line_number: @line_count, problem })
-    :roll(orientation) => {
+    :roll(orientation, _) => {
       landing = @die.landing(orientation, @tilt_limit)
       @roll_count += 1
       if landing.tilt > @tilt_limit {

@@ -2,7 +2,7 @@ import ./geometry
 import ./samples { Shape }
 
 fn roll(die: Die, face_index: Size, tilt: F64) -> Entry {
-  :roll(samples.showing(die, face_index, 33.0, tilt))
+  :roll(samples.showing(die, face_index, 33.0, tilt), none)
 }
 
 fn counts(audit: Audit) -> List<Int> { audit.tallies.values().map(tally => tally.count) }
@@ -22,7 +22,7 @@ test "when tied faces are on either side of the limit, the one within it is tall
     "read up\nface 1 1 0 1\nface 2 -1 0 1.000000000035\nface 3 0 1 -1\nface 4 0 -1 -1"
   )
   var audit = Audit(die, 44.999999999)
-  audit.record(:roll(geometry.Orientation { parts: [0.0, 0.0, 0.0, 1.0] }))
+  audit.record(:roll(geometry.Orientation { parts: [0.0, 0.0, 0.0, 1.0] }, none))
   expect counts(audit) == [0, 1, 0, 0] and audit.tilted.is_empty()
 }
 
@@ -47,7 +47,7 @@ test "a tie goes to the first face within the limit, or names the first if there
   tilts = [base + each(0..3), base + each(0..3), base + each(0..3)]
   limit = base + each(-1..3)
   var audit = Audit(die_tilted_by(tilts), geometry.Degrees.units(limit))
-  audit.record(:roll(geometry.Orientation { parts: [0.0, 0.0, 0.0, 1.0] }))
+  audit.record(:roll(geometry.Orientation { parts: [0.0, 0.0, 0.0, 1.0] }, none))
 
   least = tilts.min() else panic("there are three")
   tied = [0, 1, 2].filter(number => tilts[number] - least <= 1)

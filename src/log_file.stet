@@ -6,7 +6,7 @@ import system
 import ./audit { Audit }
 import ./dice { Die }
 import ./geometry { Angle }
-import ./rig_log { Format }
+import ./rig_log { Format, Naming }
 
 const byte_order_mark = "\u{feff}"
 
@@ -46,7 +46,13 @@ fn without_ending(line: [u8]) -> [u8] {
   ended.strip_suffix("\r") else ended
 }
 
-pub fn audit_log(take input: io.Reader, format: Format, die: Die, tilt_limit: Angle) -> Audit {
+pub fn audit_log(
+  take input: io.Reader,
+  format: Format,
+  naming: Naming,
+  die: Die,
+  tilt_limit: Angle,
+) -> Audit {
   proved require input.position() == 0 and input.end == system.no_limit
 
   claim never uses files except [files.read]
@@ -58,7 +64,7 @@ pub fn audit_log(take input: io.Reader, format: Format, die: Die, tilt_limit: An
   claim every contents: List<u8> {
     if succeeds and io.holds((old input).name, contents) {
       result.entries.size == lines_of(contents).size and every index, line in lines_of(contents) {
-        identical(result.entries[index], rig_log.parse_line(line, format))
+        identical(result.entries[index], rig_log.parse_line(line, format, naming))
       }
     }
   }
@@ -74,7 +80,7 @@ pub fn audit_log(take input: io.Reader, format: Format, die: Die, tilt_limit: An
     invariant audit.entries.size == done.size
     invariant every index, line in done {
       line.size <= Size.max_items()
-        and identical(audit.entries[index], rig_log.parse_line(line, format))
+        and identical(audit.entries[index], rig_log.parse_line(line, format, naming))
     }
 
     invariant every contents: List<u8> {
@@ -87,7 +93,7 @@ pub fn audit_log(take input: io.Reader, format: Format, die: Die, tilt_limit: An
     size = buffer_line(edit input)
     if size == 0 { return audit }
     line = without_ending(input.buffered()[..size])
-    audit.record(rig_log.parse_line(line, format))
+    audit.record(rig_log.parse_line(line, format, naming))
     spec done = done + [line]
     input.skip(size)
   }

@@ -7,7 +7,7 @@ const zyx = Format.euler(:zyx, :moving, :degrees)
 data Findings { counts: List<Int>, tilted: List<Int> = [], malformed: List<Int> = [] }
 
 fn audit_stdin() -> Findings {
-  audit = audit_log(io.stdin(), zyx, Shape.d6.die(), 5)
+  audit = audit_log(io.stdin(), zyx, :unnamed, Shape.d6.die(), 5)
   Findings {
     counts: audit.tallies.values().map(tally => tally.count),
     tilted: audit.tilted.map(roll => roll.line_number),

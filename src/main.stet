@@ -76,7 +76,7 @@ fn main() -> u8 {
     any cli.read<Options>(_) returned options { identical(path, options.log.path()) }
   }
 
-  claim before log_file.audit_log(input, format, die, tilt_limit) {
+  claim before log_file.audit_log(input, format, _, die, tilt_limit) {
     is_opened = any io.reader_or_stdin(_) returned opened { opened.name == input.name }
     is_parsed = any dice.parse(_) returned parsed { identical(parsed, die) }
     is_opened and is_parsed and any cli.read<Options>(_) returned options {
@@ -113,7 +113,7 @@ fn main() -> u8 {
   definition = io.read_text(options.die.path()) catch e { return io.report(2, "die-audit: {e}") }
   die = dice.parse(definition) catch e { return io.report(2, "die-audit: {options.die}: {e}") }
   input = io.reader_or_stdin(options.log.path()) catch e { return io.report(2, "die-audit: {e}") }
-  audit = log_file.audit_log(input, format, die, options.tilt_limit) catch e {
+  audit = log_file.audit_log(input, format, :unnamed, die, options.tilt_limit) catch e {
     return io.report(2, "die-audit: {e}")
   }
 

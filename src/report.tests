@@ -9,7 +9,7 @@ fn d4_audit(counts: [Int]) -> Audit {
   var audit = Audit(die, 2.5)
   for face_index, count in counts {
     for _ in 0..count {
-      audit.record(:roll(samples.showing(die, face_index, 0.0, 0.0)))
+      audit.record(:roll(samples.showing(die, face_index, 0.0, 0.0), none))
     }
   }
 
@@ -23,7 +23,7 @@ fn report_of(audit: Audit) -> Text {
 
 test "a report has the counts, the test and both lists" {
   var audit = d4_audit([10, 0, 5, 5])
-  audit.record(:roll(samples.showing(audit.die, 1, 0.0, 31.41592)))
+  audit.record(:roll(samples.showing(audit.die, 1, 0.0, 31.41592), none))
   audit.record(:malformed(:not_a_number(2)))
   audit.record(:malformed(:not_unit_length))
   expect report_of(audit) == """

@@ -11,6 +11,8 @@ const length_tolerance = 0.02
 // Keeps the error in working out a length from pushing one that's right at the tolerance over it.
 const rounding_allowance = 1e-12
 
+const max_name_size = 32
+
 pub type QuaternionOrder = wxyz | xyzw
 
 // Euler angles turn about the die's axes, which move with it, or about the rig's, which don't.
@@ -21,9 +23,17 @@ pub type Format =
   | quaternion(QuaternionOrder)
   | euler(order: space.EulerOrder, axes: Axes, unit: AngleUnit)
 
+// In a named log, a roll's first field is the name of its die. `name_fields` is how many fields
+// come before the numbers.
+pub table Naming | name_fields: Size {
+  unnamed        | 0
+  named          | 1
+}
+
 // Why a line is malformed. Fields are counted from 1.
 pub type Problem =
   | wrong_field_count(expected: Int, found: Int)
+  | not_a_name
   | not_a_number(field: Int)
   | not_unit_length
 
@@ -31,6 +41,7 @@ Problem is Shown {
   fn text(self) -> Text {
     match self {
       :wrong_field_count(expected, found) => "expected {expected} fields, but found {found}"
+      :not_a_name => "field 1 isn't a die's name"
       :not_a_number(field) => "field {field} isn't a finite number"
       :not_unit_length => "the quaternion's length isn't within {length_tolerance} of 1"
     }
@@ -38,7 +49,10 @@ Problem is Shown {
 }
 
 // A blank line that has a tab is malformed.
-pub type Entry = roll(Orientation) | malformed(Problem) | blank_or_comment
+pub type Entry =
+  | roll(orientation: Orientation, die_name: Text?)
+  | malformed(Problem)
+  | blank_or_comment
 
 // Splits a line at its commas, or at whitespace if it has none. An empty field is kept, so that a
 // missing value can't shift the ones after it.
@@ -51,26 +65,39 @@ fn split_fields(line: [u8]) -> List<[u8]> {
 // In a tab-separated log, a reading that the rig missed leaves only whitespace.
 fn is_empty_row(line: [u8]) -> Bool { line.has('\t') and line.words().first() is none }
 
-fn parse_numbers(line: [u8], count: Size) -> List<F64> {
-  claim succeeds == has_numbers(line, count)
+fn parse_name(field: [u8]) -> Text {
+  claim succeeds == is_name(field)
+  claim if succeeds { result == field }
+
+  name = field.utf8() else fail Problem.not_a_name
+  is_plain = field.all(byte => byte.is_letter() or byte.is_digit() or byte is '-' | '_')
+  if not (is_plain and 1 <= name.size <= max_name_size) { fail Problem.not_a_name }
+  name
+}
+
+// Returns a line's name, if the log has them, and its numbers.
+fn parse_fields(line: [u8], naming: Naming, count: Size) -> (Text?, List<F64>) {
+  claim succeeds == (has_numbers(line, naming, count) and has_name(line, naming))
   claim if succeeds {
-    result.size == count
-      and every index, number in result { identical(number, number_at(line, index)) }
+    result.1.size == count
+      and every index, number in result.1 { identical(number, number_at(line, naming, index)) }
   }
 
   fields = split_fields(line)
-  if fields.size != count { fail Problem.wrong_field_count(count, fields.size) }
+  expected = naming.name_fields + count
+  if fields.size != expected { fail Problem.wrong_field_count(expected, fields.size) }
+  die_name: Text? = if naming == :named { parse_name(fields[0]) } else { none }
 
   var numbers = List<F64>()
-  for index, field in fields {
-    numbers.push(field.to_float() else fail Problem.not_a_number(index + 1))
+  for index in naming.name_fields..fields.size {
+    numbers.push(fields[index].to_float() else fail Problem.not_a_number(index + 1))
   }
 
-  numbers
+  (die_name, numbers)
 }
 
-fn parse_quaternion(line: [u8], order: QuaternionOrder) -> Orientation {
-  numbers = parse_numbers(line, 4)
+fn parse_quaternion(line: [u8], naming: Naming, order: QuaternionOrder) -> Entry {
+  (die_name, numbers) = parse_fields(line, naming, 4)
   logged = match order {
     :wxyz => vectors.vec4(numbers[1], numbers[2], numbers[3], numbers[0])
     :xyzw => vectors.vec4(numbers[0], numbers[1], numbers[2], numbers[3])
@@ -81,7 +108,7 @@ fn parse_quaternion(line: [u8], order: QuaternionOrder) -> Orientation {
   if not (1.0 - margin <= length <= 1.0 + margin) { fail Problem.not_unit_length }
 
   unit = logged / length
-  Orientation { parts: [unit.x, unit.y, unit.z, unit.w] }
+  :roll(Orientation { parts: [unit.x, unit.y, unit.z, unit.w] }, die_name)
 }
 
 // Takes off whole turns too, since extra/space gives NaN for a huge angle.
@@ -92,14 +119,23 @@ fn to_radians(angle: F64, unit: AngleUnit) -> F64 {
   }
 }
 
-fn parse_euler(line: [u8], order: space.EulerOrder, axes: Axes, unit: AngleUnit) -> Orientation {
-  angles = parse_numbers(line, 3).map(angle => to_radians(angle, unit))
-  match axes {
+fn parse_euler(
+  line: [u8],
+  naming: Naming,
+  order: space.EulerOrder,
+  axes: Axes,
+  unit: AngleUnit,
+) -> Entry {
+  (die_name, numbers) = parse_fields(line, naming, 3)
+  angles = numbers.map(angle => to_radians(angle, unit))
+  orientation = match axes {
     :moving => space.Quat.from_euler(order, angles[0], angles[1], angles[2])
 
     // Turns about fixed axes are the same turns about moving axes, in the opposite order.
     :fixed => space.Quat.from_euler(reversed(order), angles[2], angles[1], angles[0])
   }
+
+  :roll(orientation, die_name)
 }
 
 table reversed(order: space.EulerOrder) -> space.EulerOrder {
@@ -117,8 +153,22 @@ spec fn fields_of(line: [u8]) -> List<List<u8>> {
   if line.has(',') { line.parts(',').map(part => part.trim()) } else { line.word_list() }
 }
 
-spec fn field_count_of(format: Format) -> Int {
+spec fn number_count_of(format: Format) -> Int {
   if format is :quaternion(_) { 4 } else { 3 }
+}
+
+spec fn first_number_of(naming: Naming) -> Int {
+  if naming == :named { 1 } else { 0 }
+}
+
+spec fn is_name(field: [u8]) -> Bool {
+  1 <= field.size <= 32
+    and every byte in field { byte is 'a'..='z' | 'A'..='Z' | '0'..='9' | '-' | '_' }
+}
+
+// Whether the line starts with a name, if it has to.
+spec fn has_name(line: [u8], naming: Naming) -> Bool {
+  naming == :unnamed or (fields_of(line).size > 0 and is_name(fields_of(line)[0]))
 }
 
 // A proof's lists have no size limit, and `to_float` only takes those that a program can hold.
@@ -126,56 +176,81 @@ spec fn number_in(field: [u8]) -> F64? {
   if field.size <= Size.max_items() { field.to_float() } else { none }
 }
 
-// Whether the line is exactly this many finite numbers.
-spec fn has_numbers(line: [u8], count: Int) -> Bool {
-  fields_of(line).size == count and every field in fields_of(line) { number_in(field) is not none }
+// Whether the line is exactly this many finite numbers, after any name.
+spec fn has_numbers(line: [u8], naming: Naming, count: Int) -> Bool {
+  fields_of(line).size == first_number_of(naming) + count and every at, field in fields_of(line) {
+    at < first_number_of(naming) or number_in(field) is not none
+  }
 }
 
-spec fn number_at(line: [u8], index: Int) -> F64 {
-  require 0 <= index < fields_of(line).size
+spec fn number_at(line: [u8], naming: Naming, index: Int) -> F64 {
+  require 0 <= index < fields_of(line).size - first_number_of(naming)
 
-  number_in(fields_of(line)[index]) else 0.0
+  number_in(fields_of(line)[first_number_of(naming) + index]) else 0.0
 }
 
-spec fn length_of(line: [u8]) -> F64 {
-  require has_numbers(line, 4)
+spec fn length_of(line: [u8], naming: Naming) -> F64 {
+  require has_numbers(line, naming, 4)
 
-  (a, b, c, d) = (number_at(line, 0), number_at(line, 1), number_at(line, 2), number_at(line, 3))
+  (a, b) = (number_at(line, naming, 0), number_at(line, naming, 1))
+  (c, d) = (number_at(line, naming, 2), number_at(line, naming, 3))
   (a * a + b * b + c * c + d * d).sqrt()
 }
 
-pub fn parse_line(line: [u8], format: Format) -> Entry {
+pub fn parse_line(line: [u8], format: Format, naming: Naming) -> Entry {
   // Comments are passed over, and so are blank lines with no tab. Nothing else is.
   spec is_blank = line.word_list().is_empty()
   claim (result is :blank_or_comment)
     == if is_blank { not line.has('\t') } else { comments.is_blank_or_comment(line) }
 
   // A malformed line never becomes a roll.
-  claim if result is :roll(_) { has_numbers(line, field_count_of(format)) }
-  claim if result is :roll(_) and format is :quaternion(_) {
-    0.97999999999 <= length_of(line) <= 1.02000000001
+  claim if result is :roll(_, _) {
+    has_name(line, naming) and has_numbers(line, naming, number_count_of(format))
   }
 
-  // A line is only malformed for a fault that it really has, so a sound one is always a roll.
+  claim if result is :roll(_, _) and format is :quaternion(_) {
+    0.97999999999 <= length_of(line, naming) <= 1.02000000001
+  }
+
+  // A roll has a name exactly when the log does, and it's the line's first field.
+  claim if result is :roll(_, die_name) {
+    if die_name is some(name) {
+      naming == :named and name == fields_of(line)[0]
+    } else {
+      naming == :unnamed
+    }
+  }
+
+  // A line is only malformed for a fault that it really has, so a sound one is always a roll. The
+  // count is checked first, then the name, then the numbers.
+  spec field_count = first_number_of(naming) + number_count_of(format)
   claim if result is :malformed(:wrong_field_count(expected, found)) {
-    expected == field_count_of(format) and found == fields_of(line).size and found != expected
+    expected == field_count and found == fields_of(line).size and found != expected
+  }
+
+  claim if result is :malformed(:not_a_name) {
+    fields_of(line).size == field_count and not has_name(line, naming)
   }
 
   claim if result is :malformed(:not_a_number(field)) {
-    1 <= field <= fields_of(line).size and number_in(fields_of(line)[field - 1]) is none
+    fields_of(line).size == field_count
+      and has_name(line, naming)
+      and first_number_of(naming) < field <= field_count
+      and number_in(fields_of(line)[field - 1]) is none
   }
 
   claim if result is :malformed(:not_unit_length) {
-    format is :quaternion(_) and has_numbers(line, 4) and not (0.98 <= length_of(line) <= 1.02)
+    format is :quaternion(_)
+      and has_name(line, naming)
+      and has_numbers(line, naming, 4)
+      and not (0.98 <= length_of(line, naming) <= 1.02)
   }
 
   if comments.is_blank_or_comment(line) and not is_empty_row(line) { return :blank_or_comment }
-  orientation = match format {
-    :quaternion(order) => parse_quaternion(line, order)
-    :euler(order, axes, unit) => parse_euler(line, order, axes, unit)
+  match format {
+    :quaternion(order) => parse_quaternion(line, naming, order)
+    :euler(order, axes, unit) => parse_euler(line, naming, order, axes, unit)
   } catch problem {
-    return :malformed(problem)
+    :malformed(problem)
   }
-
-  :roll(orientation)
 }
