@@ -6,14 +6,18 @@ import ./rig_log { Entry, Problem }
 
 pub data Tally { number: Int, count: Int }
 
+// The rolls of one named die. `counts` has the called ones, by their face's index.
+pub data DieTally { roll_count: Int, counts: List<Int> }
+
 // `number` is the one on the face that was nearest vertical.
-pub data TiltedRoll { line_number: Int, number: Int, tilt: Angle }
+pub data TiltedRoll { line_number: Int, number: Int, tilt: Angle, die_name: Text? }
 pub data MalformedLine { line_number: Int, problem: Problem }
 
 pub type Audit {
   pub readonly die: Die,
   pub readonly tilt_limit: Angle,
-  pub readonly tallies: Map<Int, Tally>,  // The key is the face's index.
+  pub readonly tallies: Map<Int, Tally>,             // The key is the face's index.
+  pub readonly by_die: Map<Text, DieTally> = Map(),  // The key is the die's name.
   pub readonly tilted: List<TiltedRoll> = [],
   pub readonly malformed: List<MalformedLine> = [],
   pub readonly roll_count: Int = 0,
@@ -37,6 +41,7 @@ pub type Audit {
       and landing_of(@die, @tilt_limit, @entries[roll.line_number - 1]) is some(landing)
       and roll.tilt == landing.tilt
       and roll.number == @die.faces[landing.face_index].number
+      and roll.die_name == name_of(@entries[roll.line_number - 1])
   }
   claim every line in @malformed {
     1 <= line.line_number <= @entries.size
@@ -58,6 +63,52 @@ pub type Audit {
   claim every roll in @tilted {
     any face in @die.faces { face.number == roll.number }
   }
+
+  // The dice are those that rolls name, in the order of their first rolls.
+  claim @by_die.keys() == names_in(@entries)
+  claim every entry in @entries {
+    if name_of(entry) is some(name) { @by_die.has(name) }
+  }
+
+  // A die has the rolls that name it, and no others.
+  claim every name, tally in @by_die {
+    tally.roll_count == @entries.count(entry => name_of(entry) == name)
+      and tally.counts.size == @die.faces.size
+  }
+  claim every name, tally in @by_die {
+    every index, count in tally.counts {
+      count == @entries.count(
+        entry => name_of(entry) == name and is_called_as(index, @die, @tilt_limit, entry)
+      )
+    }
+  }
+
+  claim if every entry in @entries { entry is not :roll(_, none) } {
+    adds_up(@by_die, @roll_count, @tallies)
+  }
+
+// Whether the dice's rolls and counts add up to the pooled ones.
+pub spec fn adds_up(
+  by_die: Map<Text, DieTally>,
+  roll_count: Int,
+  tallies: Map<Int, Tally>,
+) -> Bool {
+  by_die.values().sum(tally => tally.roll_count) == roll_count and every index, pooled in tallies {
+    by_die.values().sum(tally => tally.counts.get(index) else 0) == pooled.count
+  }
+}
+
+spec fn name_of(entry: Entry) -> Text? {
+  :roll(_, die_name) = entry else return none
+  die_name
+}
+
+// Each name that's on a roll, where it first appears.
+spec fn names_in(entries: [Entry]) -> [Text] {
+  last = entries.last() else return []
+  earlier = names_in(entries[..entries.size - 1])
+  if name_of(last) is some(name) and not earlier.has(name) { earlier + [name] } else { earlier }
+}
 
 // Only claims call this. It isn't a spec function, since then `landing` would have to be proved
 // never to panic.
@@ -119,11 +170,13 @@ pub fn Audit.record(edit self, entry: Entry) {
   claim entry is :roll(_, _) or (@tilted == old @tilted and @tallies == old @tallies)
 
   // A roll above the limit is listed. Any other adds one to its best face, and to no other.
-  claim if entry is :roll(orientation, _) {
+  claim if entry is :roll(orientation, die_name) {
     landing = @die.landing(orientation, @tilt_limit)
     if landing.tilt > @tilt_limit {
       number = @die.faces[landing.face_index].number
-      @tilted == old @tilted + [TiltedRoll { line_number: @line_count, number, tilt: landing.tilt }]
+      @tilted
+          == old @tilted
+            + [TiltedRoll { line_number: @line_count, number, tilt: landing.tilt, die_name }]
         and @tallies == old @tallies
     } else {
       @tilted == old @tilted and every index, tally in @tallies {
@@ -156,14 +209,24 @@ pub fn Audit.record(edit self, entry: Entry) {
   match entry {
     :blank_or_comment => {}
     :malformed(problem) => @malformed.push(MalformedLine { line_number: @line_count, problem })
-    :roll(orientation, _) => {
+    :roll(orientation, die_name) => {
       landing = @die.landing(orientation, @tilt_limit)
       @roll_count += 1
       if landing.tilt > @tilt_limit {
         number = @die.faces[landing.face_index].number
-        @tilted.push(TiltedRoll { line_number: @line_count, number, tilt: landing.tilt })
+        @tilted.push(TiltedRoll { line_number: @line_count, number, tilt: landing.tilt, die_name })
       } else {
         @tallies[landing.face_index].count += 1
+      }
+
+      if die_name is some(name) {
+        edit tally = @by_die.get_or_insert_by(name, () => DieTally {
+          roll_count: 0,
+          counts: List.filled(@die.faces.size, 0),
+        })
+
+        tally.roll_count += 1
+        if landing.tilt <= @tilt_limit { tally.counts[landing.face_index] += 1 }
       }
     }
   }

@@ -1,8 +1,8 @@
 import ./geometry
 import ./samples { Shape }
 
-fn roll(die: Die, face_index: Size, tilt: F64) -> Entry {
-  :roll(samples.showing(die, face_index, 33.0, tilt), none)
+fn roll(die: Die, face_index: Size, tilt: F64, die_name: Text? = none) -> Entry {
+  :roll(samples.showing(die, face_index, 33.0, tilt), die_name)
 }
 
 fn counts(audit: Audit) -> List<Int> { audit.tallies.values().map(tally => tally.count) }
@@ -13,7 +13,8 @@ test "a roll at the limit is called, and one just above it is listed" {
   audit.record(roll(die, 4, 7.3))
   audit.record(roll(die, 4, 7.300000001))
   expect counts(audit) == [0, 0, 0, 0, 1, 0]
-  expect audit.tilted == [TiltedRoll { line_number: 2, number: 5, tilt: 7.300000001 }]
+  expect audit.tilted
+    == [TiltedRoll { line_number: 2, number: 5, tilt: 7.300000001, die_name: none }]
 }
 
 test "when tied faces are on either side of the limit, the one within it is tallied" {
@@ -57,7 +58,7 @@ test "a tie goes to the first face within the limit, or names the first if there
   } else {
     tilt = geometry.Degrees.units(least)
     expect called.is_empty()
-    expect audit.tilted == [TiltedRoll { line_number: 1, number: tied[0], tilt }]
+    expect audit.tilted == [TiltedRoll { line_number: 1, number: tied[0], tilt, die_name: none }]
   }
 }
 
@@ -100,4 +101,48 @@ test "an audit agrees with how its rolls were made" (
   expect audit.called_count() == expected_counts.sum()
   expect audit.tilted.map(tilted => tilted.line_number) == tilted_lines
   expect audit.malformed.map(malformed => malformed.line_number) == malformed_lines
+}
+
+test "dice are kept apart by their exact names, in the order of their first rolls" {
+  die = Shape.d4.die()
+  var audit = Audit(die, 5)
+  audit.record(roll(die, 1, 10.0, "7"))
+  for (name, face_index) in [("a", 0), ("A", 1), ("07", 2), ("a", 3), ("7", 3)] {
+    audit.record(roll(die, face_index, 0.0, name))
+  }
+
+  expect audit.by_die.map((name, tally) => "{name} {tally.roll_count} {tally.counts}")
+    == ["7 2 [0, 0, 0, 1]", "a 2 [1, 0, 0, 1]", "A 1 [0, 1, 0, 0]", "07 1 [0, 0, 1, 0]"]
+  expect audit.tilted == [TiltedRoll { line_number: 1, number: 2, tilt: 10, die_name: "7" }]
+}
+
+type Mould = first | second | third
+
+test "each die is tallied as it would be alone, and they add up to the batch" (
+  shape: Shape,
+  lines: List<(Mould, Line)>,
+) {
+  die = shape.die()
+  var batch = Audit(die, 10), alone = Map<Text, Audit>()
+  for (mould, line) in lines {
+    match line {
+      :tipped(face, tilt) => {
+        face_index = Int(face) % shape.face_count
+        batch.record(roll(die, face_index, F64(tilt), mould.name))
+        alone.get_or_insert(mould.name, Audit(die, 10)).record(roll(die, face_index, F64(tilt)))
+      }
+      :damaged => batch.record(:malformed(:not_a_name))
+      :blank => batch.record(:blank_or_comment)
+    }
+  }
+
+  expect batch.by_die.keys() == alone.keys()
+  for name, audit in alone {
+    expect batch.by_die[name] == DieTally { roll_count: audit.roll_count, counts: counts(audit) }
+  }
+
+  expect batch.by_die.values().sum(tally => tally.roll_count) == batch.roll_count
+  for index, count in counts(batch) {
+    expect batch.by_die.values().sum(tally => tally.counts[index]) == count
+  }
 }

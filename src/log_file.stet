@@ -3,7 +3,7 @@
 // This splits the lines itself, since a proof can't tie those of `Reader.each_line` to the file.
 import io
 import system
-import ./audit { Audit }
+import ./audit { Audit, adds_up }
 import ./dice { Die }
 import ./geometry { Angle }
 import ./rig_log { Format, Naming }
@@ -67,6 +67,11 @@ pub fn audit_log(
         identical(result.entries[index], rig_log.parse_line(line, format, naming))
       }
     }
+  }
+
+  // In a named log, the dice's rolls and counts add up to the pooled ones.
+  claim if succeeds and naming == :named {
+    adds_up(result.by_die, result.roll_count, result.tallies)
   }
 
   _ = input.fill(byte_order_mark.size)
