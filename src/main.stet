@@ -85,14 +85,14 @@ fn main() -> u8 {
   }
 
   // What's printed is the report of that audit, and only once the whole log has been read.
-  claim before report.print(printed) {
+  claim before report.print(printed, _) {
     not report.print called and last log_file.audit_log returned audit and identical(printed, audit)
   }
 
   claim never uses Stdout except [report.print, cli.read, cli.report]
 
   // The exit code says whether the report is whole, and whether it lists malformed lines.
-  claim every report.print(audit) returned _ {
+  claim every report.print(audit, _) returned _ {
     result == if audit.malformed.is_empty() { 0 } else { 1 }
   }
 
@@ -117,7 +117,7 @@ fn main() -> u8 {
     return io.report(2, "die-audit: {e}")
   }
 
-  report.print(audit) catch e {
+  report.print(audit, none) catch e {
     return io.report(3, "die-audit: the report is incomplete: {e}")
   }
 

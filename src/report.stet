@@ -3,8 +3,11 @@ import io
 import printf
 import unicode
 import ./audit { Audit, MalformedLine, TiltedRoll }
+import ./batch { JudgedDie }
+import ./dice { Face }
 import ./fairness
 import ./geometry { Angle, Degrees }
+import ./holm { Alpha }
 
 // Near the bottom of a float's range a p-value loses its digits, and then becomes 0.
 const smallest_printed_p_value = 1e-300
@@ -80,14 +83,63 @@ fn summary(audit: Audit) -> Text {
   "{totals}\n{counts_table(audit)}\n{fairness_text(audit)}\n"
 }
 
+fn verdict_cells(verdict: batch.Verdict) -> List<Text> {
+  match verdict {
+    :untested => ["-", "-", "untested"]
+    :passed(outcome) => [outcome.statistic.to_fixed(3), p_value_text(outcome.p_value), "pass"]
+    :failed(outcome) => [outcome.statistic.to_fixed(3), p_value_text(outcome.p_value), "fail"]
+  }
+}
+
+fn die_cells(die: JudgedDie) -> List<Text> {
+  totals: List<Text> = [die.name, "{die.tally.roll_count}", "{die.tally.counts.sum()}"]
+  totals + die.tally.counts.map(count => "{count}") + verdict_cells(die.verdict)
+}
+
+fn dice_heading(faces: [Face]) -> List<Text> {
+  totals: List<Text> = ["Die", "Rolls", "Called"]
+  totals + faces.map(face => "{face.number}") + ["Chi-square", "p-value", "Verdict"]
+}
+
+fn dice_table(judged: [JudgedDie], faces: [Face]) -> Text {
+  heading = dice_heading(faces)
+  unicode.format_table(
+    [heading] + judged.map(die => die_cells(die)),
+    List.filled(heading.size, :right),
+  )
+}
+
+fn failed_row(die: JudgedDie, faces: [Face]) -> Text {
+  counts = die.tally.counts
+  index = batch.furthest_face(counts)
+  "  {die.name}: face {faces[index].number} has {counts[index]} of {counts.sum()} called rolls\n"
+}
+
+fn failures_text(judged: [JudgedDie], faces: [Face], alpha: Alpha) -> Text {
+  failed = judged.filter(die => die.verdict is :failed(_))
+  tested_count = judged.count(die => die.verdict is not :untested)
+  stated_alpha = alpha.text().without_trailing_zeros()
+  "Failed dice (alpha {stated_alpha}): {failed.size} of {tested_count} tested\n"
+    + failed.map(die => failed_row(die, faces)).join("")
+}
+
+fn batch_text(audit: Audit, alpha: Alpha) -> Text {
+  judged = batch.judge(audit.by_die, alpha)
+  "{dice_table(judged, audit.die.faces)}\n{failures_text(judged, audit.die.faces, alpha)}"
+}
+
 fn tilted_row(roll: TiltedRoll, limit: Angle) -> Text {
   claim result.starts_with("  line {roll.line_number}: ")
-  claim result.ends_with(
-    ": {degrees_text(printed_tilt(roll.tilt, limit))} degrees from face {roll.number}\n"
-  )
+  spec landing = ": {degrees_text(printed_tilt(roll.tilt, limit))} degrees from face {roll.number}"
+  claim if roll.die_name is some(name) {
+    result.ends_with(landing + " of die {name}\n")
+  } else {
+    result.ends_with(landing + "\n")
+  }
 
   tilt = degrees_text(printed_tilt(roll.tilt, limit))
-  "  line {roll.line_number}: {tilt} degrees from face {roll.number}\n"
+  ending = if roll.die_name is some(name) { " of die {name}" } else { "" }
+  "  line {roll.line_number}: {tilt} degrees from face {roll.number}{ending}\n"
 }
 
 fn malformed_row(line: MalformedLine) -> Text {
@@ -118,13 +170,15 @@ fn print_text(text: Str) {
   io.with_stdout(add => add(text))
 }
 
-// Prints the report in pieces, since its lists can be as long as the log.
-pub fn print(audit: Audit) {
+// Prints the report in pieces, since its lists can be as long as the log. It only judges each
+// die if it's given an alpha.
+pub fn print(audit: Audit, batch_alpha: Alpha?) {
   // Each listed roll and malformed line is printed once and in order, and nothing else is.
   spec stated_limit = degrees_text(audit.tilt_limit)
   claim if succeeds {
     io.printed()
       == summary(audit)
+        + (if batch_alpha is some(alpha) { batch_text(audit, alpha) } else { "" })
         + "Too tilted to call (above {stated_limit} degrees): {audit.tilted.size}\n"
         + audit.tilted.flat_map(roll => tilted_row(roll, audit.tilt_limit).bytes)
         + "Malformed lines: {audit.malformed.size}\n"
@@ -132,6 +186,7 @@ pub fn print(audit: Audit) {
   }
 
   print_text(summary(audit))
+  if batch_alpha is some(alpha) { print_text(batch_text(audit, alpha)) }
   limit = degrees_text(audit.tilt_limit)
   print_text("Too tilted to call (above {limit} degrees): {audit.tilted.size}\n")
   print_tilted(audit.tilted, audit.tilt_limit)

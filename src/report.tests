@@ -16,8 +16,8 @@ fn d4_audit(counts: [Int]) -> Audit {
   audit
 }
 
-fn report_of(audit: Audit) -> Text {
-  print(audit)
+fn report_of(audit: Audit, batch_alpha: Alpha? = none) -> Text {
+  print(audit, batch_alpha)
   Stdout.out.utf8_lossy()
 }
 
@@ -52,6 +52,44 @@ test "a report has the counts, the test and both lists" {
 test "a small batch gets a warning, and an empty one gets no test" {
   expect report_of(d4_audit([5, 5, 5, 4])).contains("With fewer than 20 called rolls")
   expect fairness_text(d4_audit([])) == "No rolls were called, so there's nothing to test.\n"
+}
+
+test "a batch's report has a column for each face, in order and under its number" {
+  die = dice.parse("read up\nface 10 0 0 1\nface -1 0 0 -1\nface 10 0 1 0\nface 0 0 -1 0")
+  var audit = Audit(die, 5)
+  audit.record(:roll(samples.showing(die, 3, 0.0, 12.5), "Z"))
+  for (name, counts) in [("stuck", [0, 1000, 0, 0]), ("M2", [5, 5, 5, 5]), ("M10", [9, 9, 9, 0])] {
+    for face_index, count in counts {
+      for _ in 0..count {
+        audit.record(:roll(samples.showing(die, face_index, 0.0, 0.0), name))
+      }
+    }
+  }
+
+  expect report_of(audit, 0.10) == summary(audit) + """
+      Die  Rolls  Called  10    -1  10  0  Chi-square       p-value   Verdict
+        Z      1       0   0     0   0  0           -             -  untested
+    stuck   1000    1000   0  1000   0  0    3000.000  below 1e-300      fail
+       M2     20      20   5     5   5  5       0.000             1      pass
+      M10     27      27   9     9   9  0       9.000       0.02929      fail
+
+    Failed dice (alpha 0.1): 2 of 3 tested
+      stuck: face -1 has 1000 of 1000 called rolls
+      M10: face 0 has 0 of 27 called rolls
+    Too tilted to call (above 5 degrees): 1
+      line 1: 12.5 degrees from face 0 of die Z
+    Malformed lines: 0
+
+    """
+}
+
+test "a batch with no dice still has its heading" {
+  expect batch_text(d4_audit([]), 0.000000001) == """
+    Die  Rolls  Called  1  2  3  4  Chi-square  p-value  Verdict
+
+    Failed dice (alpha 0.000000001): 0 of 0 tested
+
+    """
 }
 
 test p_value_text {
