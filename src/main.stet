@@ -1,12 +1,15 @@
-// die-audit DIE LOG --tilt-limit DEGREES (--quaternion ORDER | --euler ORDER)
+// die-audit DIE LOG --tilt-limit DEGREES (--quaternion ORDER | --euler ORDER) [--by-die]
 import cli
 import io
 import extra/space
 import ./dice
 import ./geometry { Angle }
+import ./holm { Alpha }
 import ./log_file
 import ./report
 import ./rig_log
+
+const default_alpha: Alpha = 0.05
 
 // Tallies a log of die orientations, and tests it for fairness. If LOG is -, reads standard input.
 data Options {
@@ -17,6 +20,8 @@ data Options {
   euler: space.EulerOrder?,  // each line is three Euler angles, applied in this order
   fixed_axes: Bool,  // the Euler angles turn about the rig's axes, and not the die's
   radians: Bool,  // the Euler angles are in radians, and not degrees
+  by_die: Bool,  // each line starts with its die's name, and each die is tested too
+  alpha: Alpha?,  // with --by-die, roughly the chance of failing any fair die, 0.05 by default
 }
 
 Options is cli.Cli {
@@ -24,7 +29,8 @@ Options is cli.Cli {
   log as "LOG",
   tilt_limit as "--tilt-limit DEGREES",
   quaternion as "--quaternion",
-  euler as "--euler"
+  euler as "--euler",
+  alpha as "--alpha CHANCE"
 }
 
 // There's no default, since a log that's read in the wrong order still gives plausible counts.
@@ -62,6 +68,21 @@ fn Options.log_format(self) -> rig_log.Format {
   }
 }
 
+// The alpha that each die is judged by, or none if the dice are only pooled.
+fn Options.batch_alpha(self) -> Alpha? {
+  claim fails == (@alpha is not none and not @by_die)
+  claim if succeeds {
+    if @by_die { result == (@alpha else 0.05) } else { result is none }
+  }
+
+  if @by_die { return @alpha else default_alpha }
+  if @alpha is not none {
+    fail cli.invalid("die-audit", "--alpha only goes with --by-die")
+  }
+
+  none
+}
+
 fn main() -> u8 {
   // The die, the log, its format and the limit are those on the command line.
   claim before dice.parse(definition) {
@@ -76,17 +97,26 @@ fn main() -> u8 {
     any cli.read<Options>(_) returned options { identical(path, options.log.path()) }
   }
 
-  claim before log_file.audit_log(input, format, _, die, tilt_limit) {
+  claim before log_file.audit_log(input, format, naming, die, tilt_limit) {
     is_opened = any io.reader_or_stdin(_) returned opened { opened.name == input.name }
     is_parsed = any dice.parse(_) returned parsed { identical(parsed, die) }
     is_opened and is_parsed and any cli.read<Options>(_) returned options {
-      options.tilt_limit == tilt_limit and options.log_format() returns named and named == format
+      options.tilt_limit == tilt_limit
+        and (naming == :named) == options.by_die
+        and options.log_format() returns named
+        and named == format
     }
   }
 
   // What's printed is the report of that audit, and only once the whole log has been read.
   claim before report.print(printed, _) {
     not report.print called and last log_file.audit_log returned audit and identical(printed, audit)
+  }
+
+  claim before report.print(_, alpha) {
+    any cli.read<Options>(_) returned options {
+      options.batch_alpha() returns given and given == alpha
+    }
   }
 
   claim never uses Stdout except [report.print, cli.read, cli.report]
@@ -103,6 +133,7 @@ fn main() -> u8 {
   claim report.print called
     or cli.read failed _
     or Options.log_format failed _
+    or Options.batch_alpha failed _
     or io.read_text failed _
     or dice.parse failed _
     or io.reader_or_stdin failed _
@@ -110,14 +141,16 @@ fn main() -> u8 {
 
   options = cli.read<Options>("die-audit") catch e { return cli.report(e) }
   format = options.log_format() catch e { return cli.report(e) }
+  alpha = options.batch_alpha() catch e { return cli.report(e) }
+  naming: rig_log.Naming = if options.by_die { :named } else { :unnamed }
   definition = io.read_text(options.die.path()) catch e { return io.report(2, "die-audit: {e}") }
   die = dice.parse(definition) catch e { return io.report(2, "die-audit: {options.die}: {e}") }
   input = io.reader_or_stdin(options.log.path()) catch e { return io.report(2, "die-audit: {e}") }
-  audit = log_file.audit_log(input, format, :unnamed, die, options.tilt_limit) catch e {
+  audit = log_file.audit_log(input, format, naming, die, options.tilt_limit) catch e {
     return io.report(2, "die-audit: {e}")
   }
 
-  report.print(audit, none) catch e {
+  report.print(audit, alpha) catch e {
     return io.report(3, "die-audit: the report is incomplete: {e}")
   }
 

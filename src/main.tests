@@ -321,3 +321,290 @@ test "a log that opens but can't be read gives no report" with scenarios {
     expect run_command("d6.die logs --tilt-limit 5 --euler zyx") == refusal(`"logs": it's a folder`)
   })
 }
+
+// Orientations that show each face in turn, as `--euler zyx` for the d6 and `xyzw` for the d4.
+const d6_poses: List<Text> = ["0 0 0", "0 -90 0", "0 0 90", "0 0 -90", "0 90 0", "0 0 180"]
+
+const d4_poses: List<Text> = [
+  "-0.6280 0.6280 0.0000 0.4597",
+  "0.3251 0.3251 0.0000 0.8881",
+  "-0.3251 -0.3251 0.0000 0.8881",
+  "0.6280 -0.6280 0.0000 0.4597",
+]
+
+// The lines of a log in which the dice take turns, until each has its count of each face.
+fn interleaved(poses: [Text], dice: [(Text, List<Int>)]) -> List<Text> {
+  var turns = List<(Int, Text)>()
+  for (name, counts) in dice {
+    rolls = List.filled_by(poses.size, face => List.filled(counts[face], poses[face])).join([])
+    for turn, pose in rolls { turns.push((turn, "{name} {pose}\n")) }
+  }
+
+  turns.sorted_by(turn => turn.0).map(turn => turn.1)
+}
+
+const by_die = "d6.die - --tilt-limit 5 --euler zyx --by-die"
+
+test "a bad die is found in a batch that passes when it's pooled" with scenarios {
+  with_tool(() => {
+    var lines = interleaved(d6_poses, [
+      ("M2", [5, 5, 5, 5, 5, 5]),
+      ("M10", [3, 3, 3, 3, 3, 15]),
+      ("M1", [6, 4, 7, 3, 5, 5]),
+    ])
+    lines.insert(4, "M10 30 0 12.5\n")
+    expect run_command(by_die, input: "# batch 7\n" + lines.join("")) == CommandResult {
+      stdout: """
+        Rolls: 91
+        Called: 90
+
+        Face  Count
+           1     14
+           2     12
+           3     15
+           4     11
+           5     13
+           6     25
+
+        Chi-square: 8.667
+        Degrees of freedom: 5
+        p-value: 0.1231
+
+        Die  Rolls  Called  1  2  3  4  5   6  Chi-square    p-value  Verdict
+         M2     30      30  5  5  5  5  5   5       0.000          1     pass
+        M10     31      30  3  3  3  3  3  15      24.000  0.0002171     fail
+         M1     30      30  6  4  7  3  5   5       2.000     0.8491     pass
+
+        Failed dice (alpha 0.05): 1 of 3 tested
+          M10: face 6 has 15 of 30 called rolls
+        Too tilted to call (above 5 degrees): 1
+          line 6: 12.5 degrees from face 1 of die M10
+        Malformed lines: 0
+
+        """,
+    }
+  })
+}
+
+test "untested dice don't count toward the bounds" with scenarios {
+  with_tool(() => {
+    lines = interleaved(d6_poses, [
+      ("B", [5, 8, 9, 8, 10, 20]),
+      ("A", [0, 12, 12, 12, 12, 18]),
+      ("C", [10, 10, 10, 10, 10, 10]),
+      ("D", [29, 0, 0, 0, 0, 0]),
+    ])
+    expect run_command(by_die, input: lines.join("") + "D 0 0 20\nE 0 0 170\n") == CommandResult {
+      stdout: """
+        Rolls: 217
+        Called: 215
+
+        Face  Count
+           1     44
+           2     30
+           3     31
+           4     30
+           5     32
+           6     48
+
+        Chi-square: 8.953
+        Degrees of freedom: 5
+        p-value: 0.1109
+
+        Die  Rolls  Called   1   2   3   4   5   6  Chi-square   p-value   Verdict
+          B     60      60   5   8   9   8  10  20      13.400   0.01991      fail
+          A     66      66   0  12  12  12  12  18      15.818  0.007383      fail
+          C     60      60  10  10  10  10  10  10       0.000         1      pass
+          D     30      29  29   0   0   0   0   0           -         -  untested
+          E      1       0   0   0   0   0   0   0           -         -  untested
+
+        Failed dice (alpha 0.05): 2 of 3 tested
+          B: face 6 has 20 of 60 called rolls
+          A: face 1 has 0 of 66 called rolls
+        Too tilted to call (above 5 degrees): 2
+          line 216: 20 degrees from face 1 of die D
+          line 217: 10 degrees from face 6 of die E
+        Malformed lines: 0
+
+        """,
+    }
+  })
+}
+
+test "no die fails after one has passed, even if it's within its own bound" with scenarios {
+  with_tool(() => {
+    lines = interleaved(d6_poses, [("A", [5, 8, 9, 8, 10, 20]), ("B", [20, 10, 8, 9, 8, 5])])
+    log = lines.join("").replace(" ", ",")
+    expect run_command("{by_die} --alpha 0.030", input: log) == CommandResult {
+      stdout: """
+        Rolls: 120
+        Called: 120
+
+        Face  Count
+           1     25
+           2     18
+           3     17
+           4     17
+           5     18
+           6     25
+
+        Chi-square: 3.800
+        Degrees of freedom: 5
+        p-value: 0.5786
+
+        Die  Rolls  Called   1   2  3  4   5   6  Chi-square  p-value  Verdict
+          A     60      60   5   8  9  8  10  20      13.400  0.01991     pass
+          B     60      60  20  10  8  9   8   5      13.400  0.01991     pass
+
+        Failed dice (alpha 0.03): 0 of 2 tested
+        Too tilted to call (above 5 degrees): 0
+        Malformed lines: 0
+
+        """,
+    }
+  })
+}
+
+test "a batch may be logged as quaternions, with names that look like numbers" with scenarios {
+  with_tool(() => {
+    scenarios.write_file("d4.die", Shape.d4.definition())
+    lines = interleaved(d4_poses, [
+      ("7", [5, 0, 10, 5]),
+      ("07", [5, 10, 0, 5]),
+      ("mould-3_b", [5, 5, 5, 5]),
+    ])
+    log = lines.join("").replace(" ", "\t").replace("\n", "\r\n")
+    command = "d4.die - --tilt-limit 2 --quaternion xyzw --by-die --alpha 0.1"
+    expect run_command(command, input: log) == CommandResult {
+      stdout: """
+        Rolls: 60
+        Called: 60
+
+        Face  Count
+           1     15
+           2     15
+           3     15
+           4     15
+
+        Chi-square: 0.000
+        Degrees of freedom: 3
+        p-value: 1
+
+              Die  Rolls  Called  1   2   3  4  Chi-square  p-value  Verdict
+                7     20      20  5   0  10  5      10.000  0.01857     fail
+               07     20      20  5  10   0  5      10.000  0.01857     fail
+        mould-3_b     20      20  5   5   5  5       0.000        1     pass
+
+        Failed dice (alpha 0.1): 2 of 3 tested
+          7: face 2 has 0 of 20 called rolls
+          07: face 2 has 10 of 20 called rolls
+        Too tilted to call (above 2 degrees): 0
+        Malformed lines: 0
+
+        """,
+    }
+  })
+}
+
+test "a malformed line belongs to no die" with scenarios {
+  with_tool(() => {
+    log = "die,yaw,pitch,roll\na, 0, 0, 0\nA 0 0 180\n0 0 0\n,0,0,0\n#12 0 0 0\nA.1 0 0 nan\n"
+      + "B 0 0 nan\n\t\t\t\n# 12 0 0 0\n"
+      + "{"x".repeat(32)} 0 0 90\n{"x".repeat(33)} 0 0 90\nleft one,0,0,0\n"
+    expect run_command(by_die, input: log) == CommandResult {
+      exit_code: 1,
+      stderr: "die-audit: the report lists malformed lines, starting at line 1\n",
+      stdout: """
+        Rolls: 3
+        Called: 3
+
+        Face  Count
+           1      1
+           2      0
+           3      1
+           4      0
+           5      0
+           6      1
+
+        Chi-square: 3.000
+        Degrees of freedom: 5
+        p-value: 0.7
+        With fewer than 30 called rolls, this p-value is only rough.
+
+                                     Die  Rolls  Called  1  2  3  4  5  6  Chi-square  p-value   Verdict
+                                       a      1       1  1  0  0  0  0  0           -        -  untested
+                                       A      1       1  0  0  0  0  0  1           -        -  untested
+        xxxxxxxxxxxxxxxxxxxxxxxxxxxxxxxx      1       1  0  0  1  0  0  0           -        -  untested
+
+        Failed dice (alpha 0.05): 0 of 0 tested
+        Too tilted to call (above 5 degrees): 0
+        Malformed lines: 9
+          line 1: field 2 isn't a finite number
+          line 4: expected 4 fields, but found 3
+          line 5: field 1 isn't a die's name
+          line 6: field 1 isn't a die's name
+          line 7: field 1 isn't a die's name
+          line 8: field 4 isn't a finite number
+          line 9: expected 4 fields, but found 0
+          line 12: field 1 isn't a die's name
+          line 13: field 1 isn't a die's name
+
+        """,
+    }
+  })
+}
+
+test "a batch may have no rolls" with scenarios {
+  with_tool(() => {
+    scenarios.write_file("d4.die", Shape.d4.definition())
+    command = "d4.die - --tilt-limit 5 --quaternion wxyz --by-die"
+    expect run_command(command, input: "A 2 0 0 0\n1 0 0 0\n") == CommandResult {
+      exit_code: 1,
+      stderr: "die-audit: the report lists malformed lines, starting at line 1\n",
+      stdout: """
+        Rolls: 0
+        Called: 0
+
+        Face  Count
+           1      0
+           2      0
+           3      0
+           4      0
+
+        No rolls were called, so there's nothing to test.
+
+        Die  Rolls  Called  1  2  3  4  Chi-square  p-value  Verdict
+
+        Failed dice (alpha 0.05): 0 of 0 tested
+        Too tilted to call (above 5 degrees): 0
+        Malformed lines: 2
+          line 1: the quaternion's length isn't within 0.02 of 1
+          line 2: expected 5 fields, but found 4
+
+        """,
+    }
+  })
+}
+
+test "a wrong alpha is refused" with scenarios {
+  with_tool(() => {
+    for alpha in ["0.01", "0.05"] {
+      expect run_command("d6.die - --tilt-limit 5 --euler zyx --alpha {alpha}", input: "A 0 0 0\n")
+        == refusal("--alpha only goes with --by-die (see --help)")
+    }
+
+    for alpha in ["1", "0", "-0.05", "5"] {
+      expect run_command("{by_die} --alpha {alpha}", input: "A 0 0 0\n")
+        == refusal("--alpha: must be above 0 and below 1 (see --help)")
+    }
+
+    for alpha in ["0.0500000001", "5%", "nan"] {
+      expect run_command("{by_die} --alpha {alpha}")
+        == refusal("--alpha has to be a number with at most 9 decimal places (see --help)")
+    }
+
+    for alpha in ["0.000000001", "0.999999999"] {
+      expect run_command("{by_die} --alpha {alpha}").stdout.contains("(alpha {alpha})")
+    }
+  })
+}
