@@ -93,9 +93,12 @@ pub spec fn adds_up(
   roll_count: Int,
   tallies: Map<Int, Tally>,
 ) -> Bool {
-  by_die.values().sum(tally => tally.roll_count) == roll_count and every index, pooled in tallies {
-    by_die.values().sum(tally => tally.counts.get(index) else 0) == pooled.count
-  }
+  by_die.values().sum(tally => tally.roll_count) == roll_count
+    and every index, pooled in tallies { face_total(by_die, index) == pooled.count }
+}
+
+spec fn face_total(by_die: Map<Text, DieTally>, face_index: Int) -> Int {
+  by_die.values().sum(tally => tally.counts.get(face_index) else 0)
 }
 
 spec fn name_of(entry: Entry) -> Text? {
@@ -220,14 +223,60 @@ pub fn Audit.record(edit self, entry: Entry) {
       }
 
       if die_name is some(name) {
-        edit tally = @by_die.get_or_insert_by(name, () => DieTally {
-          roll_count: 0,
-          counts: List.filled(@die.faces.size, 0),
-        })
+        called_face: Size? = if landing.tilt > @tilt_limit { none } else { landing.face_index }
+        tally_by_die(edit @by_die, name, @die.faces.size, called_face)
+        prove if not (old @by_die).has(name) {
+          every earlier in old @entries { name_of(earlier) != name }
+        }
 
-        tally.roll_count += 1
-        if landing.tilt <= @tilt_limit { tally.counts[landing.face_index] += 1 }
+        prove every index in 0..@die.faces.size {
+          is_called_as(index, @die, @tilt_limit, entry) == (called_face == index)
+        }
       }
     }
   }
+}
+
+// Adds a roll to the named die. `called_face` is none if the roll was too tilted.
+fn tally_by_die(edit by_die: Map<Text, DieTally>, name: Str, face_count: Size, called_face: Size?) {
+  proved require every _, tally in by_die { tally.counts.size == face_count }
+
+  spec before = old by_die
+  claim by_die.keys() == if before.has(name) { before.keys() } else { before.keys() + [name] }
+  claim every other: Text { other == name or by_die.get(other) == before.get(other) }
+  claim by_die.has(name) and by_die[name].counts.size == face_count
+  claim by_die[name].roll_count == (before.get(name)?.roll_count else 0) + 1
+  claim every index, count in by_die[name].counts {
+    count
+      == (if before.has(name) { before[name].counts[index] } else { 0 })
+        + if called_face == index { 1 } else { 0 }
+  }
+
+  claim by_die.values().sum(tally => tally.roll_count)
+    == before.values().sum(tally => tally.roll_count) + 1
+  claim every index in 0..face_count {
+    face_total(by_die, index)
+      == face_total(before, index) + if called_face == index { 1 } else { 0 }
+  } by {
+    cases before.has(name)
+    cases called_face == index
+  }
+
+  edit tally = by_die.get_or_insert_by(name, () => DieTally {
+    roll_count: 0,
+    counts: List.filled(face_count, 0),
+  })
+
+  tally.roll_count += 1
+  if called_face is some(index) { tally.counts[index] += 1 }
+}
+
+// A die's rolls and counts in a batch are those of an audit of its rolls alone.
+pub proof fn same_as_alone(batch: Audit, alone: Audit, name: Text) {
+  require identical(alone.die, batch.die), alone.tilt_limit == batch.tilt_limit
+  require batch.by_die.has(name)
+  require identical(alone.entries, batch.entries.filter(entry => name_of(entry) == name))
+
+  claim batch.by_die[name].roll_count == alone.roll_count
+  claim every index, tally in alone.tallies { batch.by_die[name].counts[index] == tally.count }
 }

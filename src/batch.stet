@@ -12,12 +12,16 @@ fn test_of(counts: [Int]) -> ChiSquareTest? {
   fairness.chi_square_test(counts)
 }
 
+spec fn outcome_of(verdict: Verdict) -> ChiSquareTest? {
+  match verdict {
+    :untested => none
+    :passed(outcome) | :failed(outcome) => outcome
+  }
+}
+
 // The p-values of the dice that were tested.
 spec fn p_values_of(dice: [JudgedDie]) -> [F64] {
-  dice.filter_map(die => match die.verdict {
-    :untested => none
-    :passed(outcome) | :failed(outcome) => some(outcome.p_value)
-  })
+  dice.filter_map(die => outcome_of(die.verdict)?.p_value)
 }
 
 pub fn judge(by_die: Map<Text, DieTally>, alpha: Alpha) -> List<JudgedDie> {
@@ -47,13 +51,40 @@ pub fn judge(by_die: Map<Text, DieTally>, alpha: Alpha) -> List<JudgedDie> {
     }
   }
 
-  p_values = by_die.filter_map((_, tally) => test_of(tally.counts)?.p_value)
+  outcomes = by_die.map((_, tally) => test_of(tally.counts))
+  p_values = outcomes.filter_map(outcome => outcome?.p_value)
   cutoff = holm.cutoff(p_values, alpha)
-  by_die.map((name, tally) => JudgedDie {
+  judged = by_die.map((name, tally) => JudgedDie {
     name,
     tally,
     verdict: verdict_of(test_of(tally.counts), cutoff),
   })
+
+  prove judged.size == outcomes.size
+  prove every at, die in judged { identical(outcome_of(die.verdict), outcomes[at]) }
+  proof same_p_values(judged, outcomes)
+  prove identical(p_values_of(judged), p_values)
+  prove every p_value in p_values {
+    any other in p_values.sorted() { identical(other, p_value) }
+  }
+
+  judged
+}
+
+proof fn same_p_values(dice: [JudgedDie], outcomes: [ChiSquareTest?]) {
+  require dice.size == outcomes.size
+  require every at, die in dice { identical(outcome_of(die.verdict), outcomes[at]) }
+
+  claim identical(p_values_of(dice), outcomes.filter_map(outcome => outcome?.p_value))
+  claim every die in dice {
+    if outcome_of(die.verdict) is some(outcome) {
+      any p_value in p_values_of(dice) { identical(p_value, outcome.p_value) }
+    }
+  }
+
+  if dice.size > 0 {
+    same_p_values(dice[..dice.size - 1], outcomes[..dice.size - 1])
+  }
 }
 
 fn verdict_of(tested: ChiSquareTest?, cutoff: F64) -> Verdict {

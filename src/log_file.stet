@@ -83,6 +83,10 @@ pub fn audit_log(
     invariant input.name == (old input).name and input.end == system.no_limit
     invariant identical(audit.die, die) and audit.tilt_limit == tilt_limit
     invariant audit.entries.size == done.size
+    invariant if naming == :named {
+      every entry in audit.entries { entry is not :roll(_, none) }
+    }
+
     invariant every index, line in done {
       line.size <= Size.max_items()
         and identical(audit.entries[index], rig_log.parse_line(line, format, naming))
