@@ -257,9 +257,6 @@ fn tally_by_die(edit by_die: Map<Text, DieTally>, name: Str, face_count: Size, c
   claim every index in 0..face_count {
     face_total(by_die, index)
       == face_total(before, index) + if called_face == index { 1 } else { 0 }
-  } by {
-    cases before.has(name)
-    cases called_face == index
   }
 
   edit tally = by_die.get_or_insert_by(name, () => DieTally {

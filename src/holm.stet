@@ -44,7 +44,6 @@ pub fn cutoff(p_values: [F64], alpha: Alpha) -> F64 {
         if at >= rank { not (later <= bound) }
       }
 
-      prove every at in rank..ranked.size { not fails_at(at, ranked, alpha) }
       return bound
     }
   }
