@@ -4,6 +4,7 @@ import ./samples { Shape }
 
 const readme: [u8] = embed "../README.md"
 const example_log: [u8] = embed "../examples/d6.log"
+const example_batch: [u8] = embed "../examples/batch.log"
 
 fn with_tool(scene: fn()) {
   scenarios.run(main, autostart: false, () => {
@@ -583,6 +584,16 @@ test "a batch may have no rolls" with scenarios {
 
         """,
     }
+  })
+}
+
+test "the example of a batch prints what README.md shows" with scenarios {
+  with_tool(() => {
+    outcome = run_command(by_die, input: example_batch)
+    expect outcome.exit_code == 0
+    (_, some(ending)) = outcome.stdout.cut_text("\n\nDie ") else panic("there's a table of dice")
+    indented = "Die {ending}".lines().map(line => if line == "" { "\n" } else { "    {line}\n" })
+    expect readme.contains("and then\n\n{indented.join("")}\n")
   })
 }
 
