@@ -1,7 +1,7 @@
 # Notes
 
 ## Open questions
-None.
+- With `--header`, what if the first row isn't titles? Passing over a roll would break rule 1, and passing over a damaged one would break rule 5. So such a row is read as it is without `--header`, and a log with no titles isn't an error. The price is that titles which look like readings aren't passed over: `0,1,2` is tallied as three angles, and `0,1,2,3` or `1 yaw 2 pitch 3 roll` is malformed. Should a log with no titles be refused instead?
 
 ## Rules that must always hold
 1. No roll is lost or counted twice. Each is tallied under exactly one face or listed as too tilted, and the tallies add up to the rolls that weren't listed.
@@ -11,11 +11,12 @@ None.
 5. A malformed log line is reported by its line number, and never skipped or tallied.
 6. The statistic and the p-value are those of the printed counts, against a die whose faces are equally likely.
 7. No report is printed for a definition whose faces don't balance, and every die in dice/ is accepted.
-8. A log line is passed over only if it's a comment, or is blank and has no tab.
+8. A log line is passed over only if it's a comment, is blank and has no tab, or with `--header` is the first row and is column titles.
 9. A roll never counts toward a face whose tilt is above the limit.
 10. With `--by-die`, each roll counts toward the die that its line names, and no other. The dice's rolls and counts add up to the pooled ones.
 11. A tested die's counts, statistic and p-value are those that its rolls would get alone.
 12. A die fails exactly when Holm's method says so. An untested die never fails, and changes no other's verdict.
+13. With `--header`, a log that starts with column titles gets the report and exit code that it would get if that row were made a comment.
 
 ## Other rules
 - Counts are printed in the order that the faces are defined, including those that never came up.
@@ -30,9 +31,11 @@ None.
 - A face ties with the best one if their rounded tilts are within a billionth of a degree. A called roll goes to the first tied face that's within the limit. A listed roll has the least tilt, and names the first tied face. Calling a tie takes a limit of at least half the angle between two faces: 45 degrees for a d6, or about 20.9 for a d20.
 - A tilt is printed to three decimals, or in full if it would then seem to be within the limit.
 - A malformed line doesn't stop the audit. The other lines are audited, the report lists it, and the exit code is 1.
-- Line numbers count blank lines and comments. A header row is malformed unless it's made a comment, and so are `#N/A`, `nan`, `inf` and a field that commas leave empty.
+- Line numbers count blank lines and comments. Without `--header`, a row of titles is malformed. So are `#N/A`, `nan`, `inf` and a field that commas leave empty.
+- To tell titles from a damaged roll, `nan`, `inf` and `#N/A` count as numbers, in either case and with any sign. Empty fields are left out, and with `--by-die` so is the first field, unless it's the only one. So `,yaw,pitch,roll` is titles, and `nan nan nan`, `,,` and a named `A,,,` are malformed.
+- A blank line with a tab is still malformed if it comes before the titles, but it doesn't take their place as the first row. Any other malformed line does.
 - Between numbers, a run of whitespace is one separator, even if it has several tabs, so that columns can be lined up.
-- Lines end with LF or CR LF. CR alone doesn't end one, so a log of several rolls that uses it is one malformed line.
+- Lines end with LF or CR LF. CR alone doesn't end one, so a log of several rolls that uses it is one malformed line, even if it starts with titles.
 - A last line with no line ending is trusted, since hand-written logs often end that way. So if a rig dies while it's writing `0 0 179.5`, then `0 0 1` is tallied, and the exit code is 0.
 - With fewer than five called rolls for each face on average, the p-value comes with a warning. With none there's no test, which isn't an error.
 - A p-value is printed to four significant digits, or as "below 1e-300".
