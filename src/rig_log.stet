@@ -148,6 +148,48 @@ table reversed(order: space.EulerOrder) -> space.EulerOrder {
   :xyx or :xzx or :yxy or :yzy or :zxz or :zyz => order
 }
 
+// Whether the field is a number, or what a rig or a spreadsheet writes in place of one.
+fn is_reading(field: [u8]) -> Bool {
+  unsigned = field.strip_prefix("-") else field.strip_prefix("+") else field
+  field.to_float() is not none
+    or unsigned.equals_no_case_ascii("nan")
+    or unsigned.equals_no_case_ascii("inf")
+    or unsigned.equals_no_case_ascii("#N/A")
+}
+
+// Whether the row is column titles, and not a roll or what's left of one. Titles may be worded in
+// any way, except that a number has to follow a word, as in `Angle 1`.
+pub fn is_titles(row: [u8], naming: Naming) -> Bool {
+  // A row that has a roll's numbers is never taken for titles.
+  claim if has_numbers(row, naming, 3) or has_numbers(row, naming, 4) { not result }
+
+  // A row of nothing but words always is.
+  claim if not row.trim().has('\r') and not fields_of(row).is_empty() {
+    result or any field in fields_of(row) { field.is_empty() or is_reading(field) }
+  }
+
+  // A log with only carriage returns for line endings arrives as one row.
+  if row.trim().has('\r') { return false }
+
+  // A die's name may be a word too, so it says nothing about the fields after it.
+  fields = split_fields(row)
+  start = if fields.size > 1 { naming.name_fields } else { 0 }
+  var has_word = false, follows_word = false
+  for at in start..fields.size {
+    invariant if at == start { not follows_word } else { number_in(fields[start]) is none }
+
+    if is_reading(fields[at]) {
+      if not follows_word { return false }
+      follows_word = false
+    } else if not fields[at].is_empty() {
+      has_word = true
+      follows_word = true
+    }
+  }
+
+  has_word
+}
+
 // These are the claims' own account of a line, so keep them apart from the parser's helpers.
 spec fn fields_of(line: [u8]) -> List<List<u8>> {
   if line.has(',') { line.parts(',').map(part => part.trim()) } else { line.word_list() }
