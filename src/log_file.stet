@@ -4,6 +4,7 @@
 import io
 import system
 import ./audit { Audit, adds_up }
+import ./comments
 import ./dice { Die }
 import ./geometry { Angle }
 import ./rig_log { Format, Naming }
@@ -13,6 +14,15 @@ const byte_order_mark = "\u{feff}"
 // A log's lines, without their LF or CR LF, or a byte order mark at the start.
 spec fn lines_of(contents: [u8]) -> List<List<u8>> {
   contents[if contents.starts_with("\u{feff}") { 3 } else { 0 }..].line_list()
+}
+
+// Whether this line is the log's first row, and is column titles.
+spec fn has_titles_at(lines: [List<u8>], index: Int, naming: Naming) -> Bool {
+  require 0 <= index < lines.size
+
+  (every earlier in 0..index { comments.is_blank_or_comment(lines[earlier]) })
+    and not comments.is_blank_or_comment(lines[index])
+    and rig_log.is_titles(lines[index], naming)
 }
 
 // Buffers the next line, and returns its size with its ending. That's 0 at the end of the input.
@@ -50,6 +60,7 @@ pub fn audit_log(
   take input: io.Reader,
   format: Format,
   naming: Naming,
+  has_header: Bool,
   die: Die,
   tilt_limit: Angle,
 ) -> Audit {
@@ -60,11 +71,25 @@ pub fn audit_log(
     identical(result.die, die) and result.tilt_limit == tilt_limit
   }
 
-  // Every line of the log is recorded, once and in order.
+  // Every line of the log is recorded, once and in order. The titles are recorded as a comment is.
   claim every contents: List<u8> {
     if succeeds and io.holds((old input).name, contents) {
       result.entries.size == lines_of(contents).size and every index, line in lines_of(contents) {
-        identical(result.entries[index], rig_log.parse_line(line, format, naming))
+        if has_header and has_titles_at(lines_of(contents), index, naming) {
+          result.entries[index] is :blank_or_comment
+        } else {
+          identical(result.entries[index], rig_log.parse_line(line, format, naming))
+        }
+      }
+    }
+  }
+
+  // No roll is lost, even if it's where the titles should be.
+  claim every contents: List<u8> {
+    if succeeds and io.holds((old input).name, contents) {
+      every index, line in lines_of(contents) {
+        entry = rig_log.parse_line(line, format, naming)
+        if entry is :roll(_, _) { identical(result.entries[index], entry) }
       }
     }
   }
@@ -77,7 +102,7 @@ pub fn audit_log(
   _ = input.fill(byte_order_mark.size)
   if input.buffered().starts_with(byte_order_mark) { input.skip(byte_order_mark.size) }
 
-  var audit = Audit(die, tilt_limit)
+  var audit = Audit(die, tilt_limit), awaits_titles = has_header
   spec var done: List<List<u8>> = []
   loop {
     invariant input.name == (old input).name and input.end == system.no_limit
@@ -89,8 +114,15 @@ pub fn audit_log(
 
     invariant every index, line in done {
       line.size <= Size.max_items()
-        and identical(audit.entries[index], rig_log.parse_line(line, format, naming))
+        and if has_header and has_titles_at(done, index, naming) {
+          audit.entries[index] is :blank_or_comment
+        } else {
+          identical(audit.entries[index], rig_log.parse_line(line, format, naming))
+        }
     }
+
+    invariant awaits_titles
+      == (has_header and every line in done { comments.is_blank_or_comment(line) })
 
     invariant every contents: List<u8> {
       if io.holds(input.name, contents) {
@@ -102,7 +134,13 @@ pub fn audit_log(
     size = buffer_line(edit input)
     if size == 0 { return audit }
     line = without_ending(input.buffered()[..size])
-    audit.record(rig_log.parse_line(line, format, naming))
+    var entry = rig_log.parse_line(line, format, naming)
+    if awaits_titles and not comments.is_blank_or_comment(line) {
+      awaits_titles = false
+      if rig_log.is_titles(line, naming) { entry = :blank_or_comment }
+    }
+
+    audit.record(entry)
     spec done = done + [line]
     input.skip(size)
   }

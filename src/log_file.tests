@@ -6,8 +6,8 @@ const zyx = Format.euler(:zyx, :moving, :degrees)
 // What an audit found, with each listed line given by its number.
 data Findings { counts: List<Int>, tilted: List<Int> = [], malformed: List<Int> = [] }
 
-fn audit_stdin() -> Findings {
-  audit = audit_log(io.stdin(), zyx, :unnamed, Shape.d6.die(), 5)
+fn audit_stdin(has_header: Bool = false) -> Findings {
+  audit = audit_log(io.stdin(), zyx, :unnamed, has_header, Shape.d6.die(), 5)
   Findings {
     counts: audit.tallies.values().map(tally => tally.count),
     tilted: audit.tilted.map(roll => roll.line_number),
@@ -23,6 +23,15 @@ test "a log is read the same wherever a pipe cuts it" with Stdin = FakeStdin.new
   Stdin.after(1s, mixed_log.bytes[..cut])
   Stdin.after(2s, mixed_log.bytes[cut..])
   expect audit_stdin() == mixed_findings
+}
+
+test "titles are passed over wherever a pipe cuts the log" with Stdin = FakeStdin.new([]) {
+  log = "\u{feff}# rig 2\r\n\r\nφ θ ψ\r\n0 0 30\nφ θ ψ\n0 0 180".bytes
+  cut = each(1..log.size)
+  Stdin.after(1s, log[..cut])
+  Stdin.after(2s, log[cut..])
+  expect audit_stdin(has_header: true)
+    == Findings { counts: [0, 0, 0, 0, 0, 1], tilted: [4], malformed: [5] }
 }
 
 test "a log may arrive a byte at a time" with Stdin = FakeStdin.new([]) {

@@ -1,4 +1,4 @@
-// die-audit DIE LOG --tilt-limit DEGREES (--quaternion ORDER | --euler ORDER) [--by-die]
+// die-audit DIE LOG --tilt-limit DEGREES (--quaternion ORDER | --euler ORDER) [--header] [--by-die]
 import cli
 import io
 import extra/space
@@ -20,6 +20,7 @@ data Options {
   euler: space.EulerOrder?,  // each line is three Euler angles, applied in this order
   fixed_axes: Bool,  // the Euler angles turn about the rig's axes, and not the die's
   radians: Bool,  // the Euler angles are in radians, and not degrees
+  header: Bool,  // pass over the log's first row, if it's column titles
   by_die: Bool,  // each line starts with its die's name, and each die is tested too
   alpha: Alpha?,  // with --by-die, roughly the chance of failing any fair die, 0.05 by default
 }
@@ -97,12 +98,13 @@ fn main() -> u8 {
     any cli.read<Options>(_) returned options { identical(path, options.log.path()) }
   }
 
-  claim before log_file.audit_log(input, format, naming, die, tilt_limit) {
+  claim before log_file.audit_log(input, format, naming, has_header, die, tilt_limit) {
     is_opened = any io.reader_or_stdin(_) returned opened { opened.name == input.name }
     is_parsed = any dice.parse(_) returned parsed { identical(parsed, die) }
     is_opened and is_parsed and any cli.read<Options>(_) returned options {
       options.tilt_limit == tilt_limit
         and (naming == :named) == options.by_die
+        and has_header == options.header
         and options.log_format() returns named
         and named == format
     }
@@ -146,7 +148,9 @@ fn main() -> u8 {
   definition = io.read_text(options.die.path()) catch e { return io.report(2, "die-audit: {e}") }
   die = dice.parse(definition) catch e { return io.report(2, "die-audit: {options.die}: {e}") }
   input = io.reader_or_stdin(options.log.path()) catch e { return io.report(2, "die-audit: {e}") }
-  audit = log_file.audit_log(input, format, naming, die, options.tilt_limit) catch e {
+  audit = log_file.audit_log(
+    input, format, naming, options.header, die, options.tilt_limit,
+  ) catch e {
     return io.report(2, "die-audit: {e}")
   }
 

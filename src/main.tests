@@ -619,3 +619,224 @@ test "a wrong alpha is refused" with scenarios {
     }
   })
 }
+
+test "a row of titles is passed over, but has a line number" with scenarios {
+  with_tool(() => {
+    scenarios.write_file("rolls.log", "yaw,pitch,roll\n0,0,0\n0,-90,0\n30,0,12.5\n0,0,180\n")
+    expect run_command("d6.die rolls.log --tilt-limit 5 --euler zyx --header") == CommandResult {
+      stdout: """
+        Rolls: 4
+        Called: 3
+
+        Face  Count
+           1      1
+           2      1
+           3      0
+           4      0
+           5      0
+           6      1
+
+        Chi-square: 3.000
+        Degrees of freedom: 5
+        p-value: 0.7
+        With fewer than 30 called rolls, this p-value is only rough.
+
+        Too tilted to call (above 5 degrees): 1
+          line 4: 12.5 degrees from face 1
+        Malformed lines: 0
+
+        """,
+    }
+  })
+}
+
+test "titles may follow a byte order mark, comments and blank lines" with scenarios {
+  with_tool(() => {
+    log = "\u{feff}# rig 2\r\n\r\n\"q0\",\"q1\",\"q2\",\"q3\"\r\n1,0,0,0\r\n0,1,0,0\r\n0.7071,0.7071,0,0\r\n"
+    expect run_command("d6.die - --tilt-limit 5 --quaternion wxyz --header", input: log)
+      == CommandResult {
+        stdout: """
+          Rolls: 3
+          Called: 3
+
+          Face  Count
+             1      1
+             2      0
+             3      1
+             4      0
+             5      0
+             6      1
+
+          Chi-square: 3.000
+          Degrees of freedom: 5
+          p-value: 0.7
+          With fewer than 30 called rolls, this p-value is only rough.
+
+          Too tilted to call (above 5 degrees): 0
+          Malformed lines: 0
+
+          """,
+      }
+  })
+}
+
+test "a row of titles creates no die" with scenarios {
+  with_tool(() => {
+    scenarios.write_file(
+      "rolls.log",
+      "Die,Yaw (deg),Pitch (deg),Roll (deg)\nA,0,0,0\nB,0,90,0\nA,0,0,160\n",
+    )
+    expect run_command("d6.die rolls.log --tilt-limit 5 --euler zyx --by-die --header")
+      == CommandResult {
+        stdout: """
+          Rolls: 3
+          Called: 2
+
+          Face  Count
+             1      1
+             2      0
+             3      0
+             4      0
+             5      1
+             6      0
+
+          Chi-square: 4.000
+          Degrees of freedom: 5
+          p-value: 0.5494
+          With fewer than 30 called rolls, this p-value is only rough.
+
+          Die  Rolls  Called  1  2  3  4  5  6  Chi-square  p-value   Verdict
+            A      2       1  1  0  0  0  0  0           -        -  untested
+            B      1       1  0  0  0  0  1  0           -        -  untested
+
+          Failed dice (alpha 0.05): 0 of 0 tested
+          Too tilted to call (above 5 degrees): 1
+            line 4: 20 degrees from face 6 of die A
+          Malformed lines: 0
+
+          """,
+      }
+  })
+}
+
+test "titles may have spaces and units, and needn't be ASCII" with scenarios {
+  with_tool(() => {
+    scenarios.write_file("rolls.log", "Yaw (°)\tPitch (°)\tRoll (°)\n0\t0\t-90\n45\t0\t90\n")
+    expect run_command("d6.die rolls.log --tilt-limit 5 --euler zyx --header") == CommandResult {
+      stdout: """
+        Rolls: 2
+        Called: 2
+
+        Face  Count
+           1      0
+           2      0
+           3      1
+           4      1
+           5      0
+           6      0
+
+        Chi-square: 4.000
+        Degrees of freedom: 5
+        p-value: 0.5494
+        With fewer than 30 called rolls, this p-value is only rough.
+
+        Too tilted to call (above 5 degrees): 0
+        Malformed lines: 0
+
+        """,
+    }
+  })
+}
+
+test "a second row of titles is malformed" with scenarios {
+  with_tool(() => {
+    scenarios.write_file("rolls.log", "w x y z\n1 0 0 0\nw x y z\n0 1 0 0\n")
+    expect run_command("d6.die rolls.log --tilt-limit 5 --quaternion wxyz --header")
+      == CommandResult {
+        exit_code: 1,
+        stderr: "die-audit: the report lists malformed lines, starting at line 3\n",
+        stdout: """
+          Rolls: 2
+          Called: 2
+
+          Face  Count
+             1      1
+             2      0
+             3      0
+             4      0
+             5      0
+             6      1
+
+          Chi-square: 4.000
+          Degrees of freedom: 5
+          p-value: 0.5494
+          With fewer than 30 called rolls, this p-value is only rough.
+
+          Too tilted to call (above 5 degrees): 0
+          Malformed lines: 1
+            line 3: field 1 isn't a finite number
+
+          """,
+      }
+  })
+}
+
+test "a log with only titles, or no rows, is an empty log" with scenarios {
+  with_tool(() => {
+    (format, log) =
+      each(("--quaternion wxyz", "w,x,y,z"), ("--euler zyx", "# nothing was rolled\n\n"))
+    scenarios.write_file("rolls.log", log)
+    expect run_command("d6.die rolls.log --tilt-limit 5 {format} --header") == CommandResult {
+      stdout: """
+        Rolls: 0
+        Called: 0
+
+        Face  Count
+           1      0
+           2      0
+           3      0
+           4      0
+           5      0
+           6      0
+
+        No rolls were called, so there's nothing to test.
+
+        Too tilted to call (above 5 degrees): 0
+        Malformed lines: 0
+
+        """,
+    }
+  })
+}
+
+test "titles are malformed without --header" with scenarios {
+  with_tool(() => {
+    scenarios.write_file("rolls.log", "yaw,pitch,roll\n0,0,0\n")
+    expect run_command("d6.die rolls.log --tilt-limit 5 --euler zyx") == CommandResult {
+      exit_code: 1,
+      stderr: "die-audit: the report lists malformed lines, starting at line 1\n",
+      stdout: """
+        Rolls: 1
+        Called: 1
+
+        Face  Count
+           1      1
+           2      0
+           3      0
+           4      0
+           5      0
+           6      0
+
+        Chi-square: 5.000
+        Degrees of freedom: 5
+        p-value: 0.4159
+        With fewer than 30 called rolls, this p-value is only rough.
+
+        Too tilted to call (above 5 degrees): 0
+        Malformed lines: 1
+          line 1: field 1 isn't a finite number
+
+        """,
+    }
+  })
+}

@@ -48,7 +48,7 @@ Problem is Shown {
   }
 }
 
-// A blank line that has a tab is malformed.
+// A blank line that has a tab is malformed. Titles that are passed over count as a comment.
 pub type Entry =
   | roll(orientation: Orientation, die_name: Text?)
   | malformed(Problem)
