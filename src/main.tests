@@ -840,3 +840,49 @@ test "titles are malformed without --header" with scenarios {
     }
   })
 }
+
+// Each format, with a roll in it.
+const rolls_by_format: List<(Text, Text)> = [
+  ("--quaternion wxyz", "1,0,0,0"),
+  ("--quaternion xyzw --by-die", "A 1 0 0 0"),
+  ("--euler zyx", "0 0 20"),
+  ("--euler xyz --fixed-axes --radians --by-die", "7\t0\t0\t0"),
+]
+
+test "a row of titles gets the answer that it would as a comment" with scenarios {
+  with_tool(() => {
+    (format, roll) = each(rolls_by_format)
+    command = "d6.die - --tilt-limit 5 {format}"
+    for before in ["", "\u{feff}", "# rig 2\n \n", "\t\t\n"] {
+      for titles in ["w,x,y,z", "Die\tAngle 1\tAngle 2\tAngle 3", "Orientation"] {
+        for after in ["", "\r\n{roll}\r\n", "\n{titles}\n0 0\n{roll}"] {
+          expect run_command("{command} --header", input: "{before}{titles}{after}")
+            == run_command(command, input: "{before}# {titles}{after}")
+        }
+      }
+    }
+  })
+}
+
+test "--header loses no roll, and hides no damage, in a log with no titles" with scenarios {
+  with_tool(() => {
+    (format, roll) = each(rolls_by_format)
+    command = "d6.die - --tilt-limit 5 {format}"
+    for first in [roll, "{roll}x", roll[..3], "#N/A,#N/A,#N/A", ",,", "w,x,y,z\r{roll}"] {
+      for log in [first, "# w x y z\n{first}\n{roll}\n", "{first}\nw,x,y,z\n"] {
+        expect run_command("{command} --header", input: log) == run_command(command, input: log)
+      }
+    }
+  })
+}
+
+test "--header is in the help, and doesn't apply to the definition" with scenarios {
+  with_tool(() => {
+    expect run_command("--help").stdout.contains("--header ")
+
+    scenarios.write_file("titled.die", "kind number x y z\n{Shape.d6.definition()}")
+    command = "titled.die - --tilt-limit 5 --euler zyx"
+    expect run_command(command).exit_code == 2
+    expect run_command("{command} --header") == run_command(command)
+  })
+}
