@@ -88,8 +88,9 @@ pub fn audit_log(
   claim every contents: List<u8> {
     if succeeds and io.holds((old input).name, contents) {
       every index, line in lines_of(contents) {
-        entry = rig_log.parse_line(line, format, naming)
-        if entry is :roll(_, _) { identical(result.entries[index], entry) }
+        if rig_log.parse_line(line, format, naming) returns entry {
+          if entry is :roll(_, _) { identical(result.entries[index], entry) }
+        }
       }
     }
   }
