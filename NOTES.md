@@ -32,7 +32,7 @@
 - A tilt is printed to three decimals, or in full if it would then seem to be within the limit.
 - A malformed line doesn't stop the audit. The other lines are audited, the report lists it, and the exit code is 1.
 - Line numbers count blank lines and comments. Without `--header`, a row of titles is malformed. So are `#N/A`, `nan`, `inf` and a field that commas leave empty.
-- To tell titles from a damaged roll, `nan`, `inf` and `#N/A` count as numbers, in either case and with any sign. Empty fields are left out, and with `--by-die` so is the first field, unless it's the only one. So `,yaw,pitch,roll` is titles, and `nan nan nan`, `,,` and a named `A,,,` are malformed.
+- To tell titles from a damaged roll, `nan`, `inf` and `#N/A` count as numbers, in either case and with any sign. Empty fields are left out, and with `--by-die` so is the first of two to five fields, which could be a name. So `,yaw,pitch,roll` is titles, and `nan nan nan`, `,,` and a named `A,,,` are malformed.
 - A blank line with a tab is still malformed if it comes before the titles, but it doesn't take their place as the first row. Any other malformed line does.
 - Between numbers, a run of whitespace is one separator, even if it has several tabs, so that columns can be lined up.
 - Lines end with LF or CR LF. CR alone doesn't end one, so a log of several rolls that uses it is one malformed line, even if it starts with titles.

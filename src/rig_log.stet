@@ -12,6 +12,7 @@ const length_tolerance = 0.02
 const rounding_allowance = 1e-12
 
 const max_name_size = 32
+const max_roll_fields = 5  // A name and a quaternion.
 
 pub type QuaternionOrder = wxyz | xyzw
 
@@ -171,9 +172,9 @@ pub fn is_titles(row: [u8], naming: Naming) -> Bool {
   // A log with only carriage returns for line endings arrives as one row.
   if row.trim().has('\r') { return false }
 
-  // A die's name may be a word too, so it says nothing about the fields after it.
+  // A die's name may be a word too, so it's left out of a row that could be a name and readings.
   fields = split_fields(row)
-  start = if fields.size > 1 { naming.name_fields } else { 0 }
+  start = if 1 < fields.size <= max_roll_fields { naming.name_fields } else { 0 }
   var has_word = false, follows_word = false
   for at in start..fields.size {
     invariant if at == start { not follows_word } else { number_in(fields[start]) is none }

@@ -173,6 +173,8 @@ test "titles may be worded as the rig likes" {
     "Die,Yaw (deg),Pitch (deg),Roll (deg)",
     "Die\tAngle 1\tAngle 2\tAngle 3",
     "Die Angle 1 Angle 2 Angle 3",
+    "Angle 1 Angle 2 Angle 3",
+    "Column 1\tColumn 2\tColumn 3\tColumn 4",
     "1st angle, 2nd angle, 3rd angle",
     "Yaw (°)\tPitch (°)\tRoll (°)",
     "偏航,俯仰,滚转",
@@ -185,7 +187,6 @@ test "titles may be worded as the rig likes" {
   expect is_titles(row, each(Naming.all))
 }
 
-expect is_titles("Angle 1 Angle 2 Angle 3", :unnamed)
 expect is_titles(concat(["Yaw ", [0xb0], ",Pitch ", [0xb0]]), :unnamed)  // This is Latin-1.
 
 test "a roll isn't titles, even if it's damaged" {
@@ -201,6 +202,8 @@ test "a roll isn't titles, even if it's damaged" {
     "x 0 0",
     "0,x,0",
     "0,ERR,ERR",
+    "0,ERR,ERR,ERR",
+    "0 0 0 sensor timed out",
     "1e999 0 0",
     "\u{feff}0 0 0",
     "NaN NaN NaN",
