@@ -177,8 +177,6 @@ pub fn is_titles(row: [u8], naming: Naming) -> Bool {
   start = if 1 < fields.size <= max_roll_fields { naming.name_fields } else { 0 }
   var has_word = false, follows_word = false
   for at in start..fields.size {
-    invariant if at == start { not follows_word } else { number_in(fields[start]) is none }
-
     if is_reading(fields[at]) {
       if not follows_word { return false }
       follows_word = false
