@@ -21,3 +21,24 @@ README.md or NOTES.md admits each of these. The worst is first. Unless it says o
 
 ### What's called proved
 In a scratch copy, three slips were made at once: every die was judged at 0.05 whatever `--alpha` said, `read down` was measured from straight up, and `xyzw` was read as `wxyz`. `stet prove` still passed. The program as committed gets all three right, but README.md read as if they were proved.
+
+## 2027-01-07, at c4ed1f5
+A second review, of what the first didn't try. No bug was found. Three more gaps could hurt a user, and are listed below for the owner.
+
+### What was tried
+- Dice that aren't in dice/: 68 definitions with every count of faces from 4 to 20, turned at random, with repeated and negative numbers, and directions from 1e-300 to 1e300 long. Batches of 4,080 dice in all were built from known counts, with tied p-values and alphas from 0.000000001 to 0.999999999. Counts, statistics, verdicts and named faces all agreed with exact fractions and mpmath. So did the p-values, 517 of which were between 1e-300 and 1e-250.
+- 27,200 rolls of those dice, at the limit or a billionth of a degree over it. Just those over it were listed.
+- Logs from a named pipe, a terminal, a pipe that doesn't block, a partly read file and oddly named files. Ten signals during the read, a connection that's reset, a terminal that hangs up, closed streams, and a limit on the report's size. No run that was cut short ended with exit code 0 or 1.
+- Definitions with a byte order mark, tabs or other line endings. Logs in UTF-16, with decimal commas, or with numbers of a million digits.
+- A 4.5 GB log (5 s, 13 MB of memory), 5 GB of zeros after a log (5 s, but 5 GB of memory), 10 million malformed lines (2 s), and 200,000 tested dice with only two p-values among them (5 s).
+
+### For the owner to decide
+These go on from the six above. The worst is first. Unless it says otherwise, each was run with `dice/d6.die --tilt-limit 5 --euler zyx`, and each ends with exit code 0.
+
+7. **Rolls that end up in a comment are lost without a sign, even without `--header`.** In examples/d6.log, the 512 bytes from offset 20, which is inside the opening comment, were set to zero. The report had 36 of the 62 rolls and no malformed line, and the p-value went from 0.01991 to 0.2474. The same damage from offset 100 is listed. A roll is also lost if its log is joined to one that ends in a comment with no line ending. And if `M10` in examples/batch.log is named `# 10`, the die that fails under `--by-die` isn't in the report at all. Each of these lines is a comment by README.md's rule, but its list of damage that isn't noticed leaves them out. Should a comment that holds a zero byte be malformed, and should the report count the lines that it passed over?
+8. **A log from a rig whose y is up can clear a loaded die.** 700 flat rolls, 200 of them sixes, have a p-value of 5.167e-14 with `--quaternion wxyz`. Logged with y up, the same rolls get 0.9168, from 77 that are called by a face on the die's side. The only sign is that the other 623 are too tilted. NOTES.md says that such a log needs converting. Should the p-value come with a warning when most rolls are too tilted? That would also show a wrong order: read as `xyzw`, 444 of the 700 were too tilted.
+9. **One mistyped name can keep a loaded die from failing.** In examples/batch.log with `--by-die`, the first `M10` was changed to `m10`. That leaves M10 with 29 called rolls, 14 of them sixes, and the summary reads `Failed dice (alpha 0.05): 0 of 1 tested`. The table does show both as untested, as README.md says. Should the summary count the untested dice too?
+
+Two of the earlier gaps reach further than was said:
+- **Gap 2.** With `--header`, a whole log on one line of JSON is taken for titles, and audited as empty. If the titles are written as a comment, as in `# yaw,pitch,roll`, a damaged first roll such as `ERR,ERR,ERR` is dropped in their place. First rows of `-nan(ind),-nan(ind),-nan(ind)` and `Infinity,0,Infinity` are dropped too.
+- **Gap 6.** `1,i,j,k`, which are a quaternion's usual titles in mathematics, are listed as malformed, with exit code 1.
