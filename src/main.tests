@@ -886,3 +886,71 @@ test "--header is in the help, and doesn't apply to the definition" with scenari
     expect run_command("{command} --header") == run_command(command)
   })
 }
+
+const pooled = "d6.die - --tilt-limit 5 --euler zyx"
+
+// The report of a 1 and a 6, as far as its list of malformed lines.
+const one_and_six = """
+  Rolls: 2
+  Called: 2
+
+  Face  Count
+     1      1
+     2      0
+     3      0
+     4      0
+     5      0
+     6      1
+
+  Chi-square: 4.000
+  Degrees of freedom: 5
+  p-value: 0.5494
+  With fewer than 30 called rolls, this p-value is only rough.
+
+  Too tilted to call (above 5 degrees): 0
+
+  """
+
+test "a line with a zero byte is listed, even if it's a comment" with scenarios {
+  with_tool(() => {
+    log = "# rig\0\0\0\0 0 90\n0 0 0\n# sound note\n\0\0\n0 0 1\080\n0 0 180\n"
+    expect run_command(pooled, input: log) == CommandResult {
+      exit_code: 1,
+      stderr: "die-audit: the report lists malformed lines, starting at line 1\n",
+      stdout: one_and_six
+        + "Malformed lines: 3\n"
+        + "  line 1: has a zero byte\n"
+        + "  line 4: has a zero byte\n"
+        + "  line 5: has a zero byte\n",
+    }
+  })
+}
+
+test "titles with a zero byte are listed" with scenarios {
+  with_tool(() => {
+    log = "# rig 2\nyaw,pi\0\0\0\0,0,90\n0,0,0\n0,0,180\n"
+    expect run_command("{pooled} --header", input: log) == CommandResult {
+      exit_code: 1,
+      stderr: "die-audit: the report lists malformed lines, starting at line 2\n",
+      stdout: one_and_six + "Malformed lines: 1\n  line 2: has a zero byte\n",
+    }
+  })
+}
+
+test "a comment with a zero byte takes the first row's place" with scenarios {
+  with_tool(() => {
+    log = each("# rig\0\n0,0,0\n0,0,180\n", "# rig\0\nyaw,pitch,roll\n0,0,0\n")
+    outcome = run_command("{pooled} --header", input: log)
+    expect outcome.stdout.contains("  line 1: has a zero byte\n")
+    expect outcome == run_command(pooled, input: log)
+  })
+}
+
+test "zeros that run from the example's comment into its rolls are listed" with scenarios {
+  with_tool(() => {
+    log = concat([example_log[..20], List.filled(512, u8(0)), example_log[532..]])
+    outcome = run_command(pooled, input: log)
+    expect outcome.exit_code == 1 and outcome.stdout.starts_with("Rolls: 36\n")
+    expect outcome.stdout.ends_with("Malformed lines: 1\n  line 1: has a zero byte\n")
+  })
+}
