@@ -95,6 +95,15 @@ pub fn audit_log(
     }
   }
 
+  // Zeroed bytes may have been rolls, so a line that has one is listed, whatever it looks like.
+  claim every contents: List<u8> {
+    if succeeds and io.holds((old input).name, contents) {
+      every index, line in lines_of(contents) {
+        if line.has(0) { result.entries[index] is :malformed(_) }
+      }
+    }
+  }
+
   // In a named log, the dice's rolls and counts add up to the pooled ones.
   claim if succeeds and naming == :named {
     adds_up(result.by_die, result.roll_count, result.tallies)

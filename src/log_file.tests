@@ -52,3 +52,15 @@ test "a read that fails isn't the end of the log" with Stdin = FakeStdin.new("0 
   Stdin.read_into.answer_next(:failed(:denied))
   expect audit_stdin() fails io.Error { reason: :denied, .. }
 }
+
+test "zeros over any stretch of a log are listed" with Stdin = FakeStdin.new([]) {
+  has_header = each(false, true)
+  titles = if has_header { "y,p,r" } else { "" }
+  var log = copy "\u{feff}# a\n\n{titles}\r\n0 0 0\n# b\n0 0 9\n".bytes
+  start = each(0..log.size)
+  end = each(start + 1..=log.size)
+  for at in start..end { log[at] = 0 }
+
+  Stdin.after(1s, log)
+  expect audit_stdin(has_header).malformed.has(log[..start].count(byte => byte == '\n') + 1)
+}
