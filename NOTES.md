@@ -2,6 +2,7 @@
 
 ## Open questions
 - With `--header`, what if the first row isn't titles? Passing over a roll would break rule 1, and passing over a damaged one would break rule 5. So such a row is read as it is without `--header`, and a log with no titles isn't an error. The price is that titles which look like readings aren't passed over: `0,1,2` is tallied as three angles, and `0,1,2,3` or `1 yaw 2 pitch 3 roll` is malformed. Should a log with no titles be refused instead?
+- Should a definition be refused for a zero byte in a comment? The rule is only given for logs, so it isn't. Zeros that run on from a comment can hide `face` lines, and the die is accepted if the rest still balance.
 
 ## Rules that must always hold
 1. No roll is lost or counted twice. Each is tallied under exactly one face or listed as too tilted, and the tallies add up to the rolls that weren't listed.
@@ -17,6 +18,7 @@
 11. A tested die's counts, statistic and p-value are those that its rolls would get alone.
 12. A die fails exactly when Holm's method says so. An untested die never fails, and changes no other's verdict.
 13. With `--header`, a log that starts with column titles gets the report and exit code that it would get if that row were made a comment.
+14. A log line that holds a zero byte is never passed over or tallied.
 
 ## Other rules
 - Counts are printed in the order that the faces are defined, including those that never came up.
@@ -39,7 +41,7 @@
 - A last line with no line ending is trusted, since hand-written logs often end that way. So if a rig dies while it's writing `0 0 179.5`, then `0 0 1` is tallied, and the exit code is 0.
 - With fewer than five called rolls for each face on average, the p-value comes with a warning. With none there's no test, which isn't an error.
 - A p-value is printed to four significant digits, or as "below 1e-300".
-- With `--by-die`, a line's field count is checked first, then its name, then its numbers. A malformed line belongs to no die, and creates none.
+- With `--by-die`, a line is checked for a zero byte first, then its field count, then its name, then its numbers. A malformed line belongs to no die, and creates none.
 - A name may look like a number. So a quaternion log with no names, if it's read with `--euler` and `--by-die`, has its first parts taken for names wherever they're whole numbers.
 - The table of dice always has its heading, even with no rows. It has a column for each face, so two faces with the same number have two columns with the same heading.
 - If two faces of a failed die are equally far from their fair share, the one that's defined first is named.

@@ -16,12 +16,15 @@ spec fn lines_of(contents: [u8]) -> List<List<u8>> {
   contents[if contents.starts_with("\u{feff}") { 3 } else { 0 }..].line_list()
 }
 
+// Blank lines and comments aren't rows, unless they have a zero byte.
+spec fn is_row(line: [u8]) -> Bool { line.has(0) or not comments.is_blank_or_comment(line) }
+
 // Whether this line is the log's first row, and is column titles.
 spec fn has_titles_at(lines: [List<u8>], index: Int, naming: Naming) -> Bool {
   require 0 <= index < lines.size
 
-  (every earlier in 0..index { comments.is_blank_or_comment(lines[earlier]) })
-    and not comments.is_blank_or_comment(lines[index])
+  (every earlier in 0..index { not is_row(lines[earlier]) })
+    and is_row(lines[index])
     and rig_log.is_titles(lines[index], naming)
 }
 
@@ -131,8 +134,11 @@ pub fn audit_log(
         }
     }
 
-    invariant awaits_titles
-      == (has_header and every line in done { comments.is_blank_or_comment(line) })
+    invariant every index, line in done {
+      if line.has(0) { audit.entries[index] is :malformed(_) }
+    }
+
+    invariant awaits_titles == (has_header and every line in done { not is_row(line) })
 
     invariant every contents: List<u8> {
       if io.holds(input.name, contents) {
@@ -145,7 +151,7 @@ pub fn audit_log(
     if size == 0 { return audit }
     line = without_ending(input.buffered()[..size])
     var entry = rig_log.parse_line(line, format, naming)
-    if awaits_titles and not comments.is_blank_or_comment(line) {
+    if awaits_titles and (line.has(0) or not comments.is_blank_or_comment(line)) {
       awaits_titles = false
       if rig_log.is_titles(line, naming) { entry = :blank_or_comment }
     }

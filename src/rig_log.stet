@@ -33,6 +33,7 @@ pub table Naming | name_fields: Size {
 
 // Why a line is malformed. Fields are counted from 1.
 pub type Problem =
+  | zero_byte
   | wrong_field_count(expected: Int, found: Int)
   | not_a_name
   | not_a_number(field: Int)
@@ -41,6 +42,7 @@ pub type Problem =
 Problem is Shown {
   fn text(self) -> Text {
     match self {
+      :zero_byte => "has a zero byte"
       :wrong_field_count(expected, found) => "expected {expected} fields, but found {found}"
       :not_a_name => "field 1 isn't a die's name"
       :not_a_number(field) => "field {field} isn't a finite number"
@@ -161,13 +163,16 @@ fn is_reading(field: [u8]) -> Bool {
 // Whether the row is column titles, and not a roll or what's left of one. Titles may be worded in
 // any way, except that a number has to follow a word, as in `Angle 1`.
 pub fn is_titles(row: [u8], naming: Naming) -> Bool {
-  // A row that has a roll's numbers is never taken for titles.
+  // A row that has a roll's numbers or a zero byte is never taken for titles.
   claim if has_numbers(row, naming, 3) or has_numbers(row, naming, 4) { not result }
+  claim if row.has(0) { not result }
 
-  // A row of nothing but words always is.
-  claim if not row.trim().has('\r') and not fields_of(row).is_empty() {
+  // An undamaged row of nothing but words always is.
+  claim if not row.has(0) and not row.trim().has('\r') and not fields_of(row).is_empty() {
     result or any field in fields_of(row) { field.is_empty() or is_reading(field) }
   }
+
+  if row.has(0) { return false }
 
   // A log with only carriage returns for line endings arrives as one row.
   if row.trim().has('\r') { return false }
@@ -239,10 +244,13 @@ spec fn length_of(line: [u8], naming: Naming) -> F64 {
 }
 
 pub fn parse_line(line: [u8], format: Format, naming: Naming) -> Entry {
-  // Comments are passed over, and so are blank lines with no tab. Nothing else is.
+  // A zero byte is reported, whatever else the line is.
+  claim (result is :malformed(:zero_byte)) == line.has(0)
+
+  // Other comments are passed over, and so are blank lines with no tab. Nothing else is.
   spec is_blank = line.word_list().is_empty()
-  claim (result is :blank_or_comment)
-    == if is_blank { not line.has('\t') } else { comments.is_blank_or_comment(line) }
+  spec looks_unused = if is_blank { not line.has('\t') } else { comments.is_blank_or_comment(line) }
+  claim (result is :blank_or_comment) == (looks_unused and not line.has(0))
 
   // A malformed line never becomes a roll.
   claim if result is :roll(_, _) {
@@ -287,6 +295,8 @@ pub fn parse_line(line: [u8], format: Format, naming: Naming) -> Entry {
       and not (0.98 <= length_of(line, naming) <= 1.02)
   }
 
+  // A crash that zeroes line endings joins rolls onto the line before them, even if it's a comment.
+  if line.has(0) { return :malformed(:zero_byte) }
   if comments.is_blank_or_comment(line) and not is_empty_row(line) { return :blank_or_comment }
   match format {
     :quaternion(order) => parse_quaternion(line, naming, order)

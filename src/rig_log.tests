@@ -136,6 +136,9 @@ test "a name has only ASCII letters, digits, dashes and underscores" {
 test parse_line {
   "", wxyz, :unnamed                        => :blank_or_comment
   "# batch 7", zyx, :unnamed                => :blank_or_comment
+  "# batch\0", zyx, :unnamed                => :malformed(:zero_byte)
+  "\t\0", zyx, :unnamed                     => :malformed(:zero_byte)
+  "A\0 0 0 0", zyx, :named                  => :malformed(:zero_byte)
   "1 0 0", wxyz, :unnamed                   => :malformed(:wrong_field_count(4, 3))
   "1 0 0 0", zyx, :unnamed                  => :malformed(:wrong_field_count(3, 4))
   "1,0,0,0,", wxyz, :unnamed                => :malformed(:wrong_field_count(4, 5))
