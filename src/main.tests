@@ -954,3 +954,20 @@ test "zeros that run from the example's comment into its rolls are listed" with 
     expect outcome.stdout.ends_with("Malformed lines: 1\n  line 1: has a zero byte\n")
   })
 }
+
+fn roll_in_place_of_titles(line_number: Int) -> CommandResult {
+  refusal(
+    "line {line_number}: the log's first row reads as a roll, so leave out --header, "
+      + "after making the row a comment if it is titles"
+  )
+}
+
+test "--header refuses numbered titles, which could be a roll" with scenarios {
+  with_tool(() => {
+    expect run_command("{pooled} --header", input: "0,1,2\n0,0,90\n") == roll_in_place_of_titles(1)
+    expect run_command("{by_die} --header", input: "Die,1,2,3\nA,0,0,90\n")
+      == roll_in_place_of_titles(1)
+    expect run_command("{by_die} --header", input: "# batch 7\n\nDie,10,20,30\nA,0,0,90\n")
+      == roll_in_place_of_titles(3)
+  })
+}
