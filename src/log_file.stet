@@ -19,13 +19,17 @@ spec fn lines_of(contents: [u8]) -> List<List<u8>> {
 // Blank lines and comments aren't rows, unless they have a zero byte.
 spec fn is_row(line: [u8]) -> Bool { line.has(0) or not comments.is_blank_or_comment(line) }
 
+spec fn is_first_row(lines: [List<u8>], index: Int) -> Bool {
+  require 0 <= index < lines.size
+
+  (every earlier in 0..index { not is_row(lines[earlier]) }) and is_row(lines[index])
+}
+
 // Whether this line is the log's first row, and is column titles.
 spec fn has_titles_at(lines: [List<u8>], index: Int, naming: Naming) -> Bool {
   require 0 <= index < lines.size
 
-  (every earlier in 0..index { not is_row(lines[earlier]) })
-    and is_row(lines[index])
-    and rig_log.is_titles(lines[index], naming)
+  is_first_row(lines, index) and rig_log.is_titles(lines[index], naming)
 }
 
 // Buffers the next line, and returns its size with its ending. That's 0 at the end of the input.
@@ -94,6 +98,15 @@ pub fn audit_log(
         if rig_log.parse_line(line, format, naming) returns entry {
           if entry is :roll(_, _) { identical(result.entries[index], entry) }
         }
+      }
+    }
+  }
+
+  // The row where the titles should be never counts as a roll.
+  claim every contents: List<u8> {
+    if succeeds and has_header and io.holds((old input).name, contents) {
+      every index, entry in result.entries {
+        if is_first_row(lines_of(contents), index) { entry is not :roll(_, _) }
       }
     }
   }
