@@ -1,7 +1,6 @@
 # Notes
 
 ## Open questions
-- With `--header`, what if the first row isn't titles? Passing over a roll would break rule 1, and passing over a damaged one would break rule 5. So such a row is read as it is without `--header`, and a log with no titles isn't an error. The price is that titles which look like readings aren't passed over: `0,1,2` is tallied as three angles, and `0,1,2,3` or `1 yaw 2 pitch 3 roll` is malformed. Should a log with no titles be refused instead?
 - Should a definition be refused for a zero byte in a comment? The rule is only given for logs, so it isn't. Zeros that run on from a comment can hide `face` lines, and the die is accepted if the rest still balance.
 
 ## Rules that must always hold
@@ -19,6 +18,7 @@
 12. A die fails exactly when Holm's method says so. An untested die never fails, and changes no other's verdict.
 13. With `--header`, a log that starts with column titles gets the report and exit code that it would get if that row were made a comment.
 14. A log line that holds a zero byte is never passed over or tallied.
+15. With `--header`, the first row is never tallied.
 
 ## Other rules
 - Counts are printed in the order that the faces are defined, including those that never came up.

@@ -21,7 +21,7 @@ pub type Audit {
   pub readonly tilted: List<TiltedRoll> = [],
   pub readonly malformed: List<MalformedLine> = [],
   pub readonly roll_count: Int = 0,
-  line_count: Int = 0,
+  pub readonly line_count: Int = 0,
   pub readonly entries: ProofOnly<List<Entry>> = proof_only([]),  // One for each line so far.
 }
   // The counts and lists are those of the entries, with none lost, repeated or out of order.

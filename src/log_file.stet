@@ -11,6 +11,16 @@ import ./rig_log { Format, Naming }
 
 const byte_order_mark = "\u{feff}"
 
+// A first row that reads as a roll could just as well be numbered titles, such as `0,1,2`.
+pub data AmbiguousFirstRow { line_number: Int }
+
+pub AmbiguousFirstRow is Shown {
+  fn text(self) -> LogLine {
+    advice: LogLine = "leave out --header, after making the row a comment if it is titles"
+    "line {@line_number}: the log's first row reads as a roll, so {advice}"
+  }
+}
+
 // A log's lines, without their LF or CR LF, or a byte order mark at the start.
 spec fn lines_of(contents: [u8]) -> List<List<u8>> {
   contents[if contents.starts_with("\u{feff}") { 3 } else { 0 }..].line_list()
@@ -91,7 +101,7 @@ pub fn audit_log(
     }
   }
 
-  // No roll is lost, even if it's where the titles should be.
+  // No audit leaves out a roll, even one that's where the titles should be.
   claim every contents: List<u8> {
     if succeeds and io.holds((old input).name, contents) {
       every index, line in lines_of(contents) {
@@ -108,6 +118,16 @@ pub fn audit_log(
       every index, entry in result.entries {
         if is_first_row(lines_of(contents), index) { entry is not :roll(_, _) }
       }
+    }
+  }
+
+  // A log is only refused for a first row that's a roll, and the refusal has that row's number.
+  claim every contents: List<u8> {
+    if fails AmbiguousFirstRow { line_number } and io.holds((old input).name, contents) {
+      has_header
+        and 1 <= line_number <= lines_of(contents).size
+        and is_first_row(lines_of(contents), line_number - 1)
+        and rig_log.parse_line(lines_of(contents)[line_number - 1], format, naming) is :roll(_, _)
     }
   }
 
@@ -151,6 +171,10 @@ pub fn audit_log(
       if line.has(0) { audit.entries[index] is :malformed(_) }
     }
 
+    invariant every index, entry in audit.entries {
+      if has_header and is_first_row(done, index) { entry is not :roll(_, _) }
+    }
+
     invariant awaits_titles == (has_header and every line in done { not is_row(line) })
 
     invariant every contents: List<u8> {
@@ -166,6 +190,7 @@ pub fn audit_log(
     var entry = rig_log.parse_line(line, format, naming)
     if awaits_titles and (line.has(0) or not comments.is_blank_or_comment(line)) {
       awaits_titles = false
+      if entry is :roll(_, _) { fail AmbiguousFirstRow { line_number: audit.line_count + 1 } }
       if rig_log.is_titles(line, naming) { entry = :blank_or_comment }
     }
 

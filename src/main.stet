@@ -20,7 +20,7 @@ data Options {
   euler: space.EulerOrder?,  // each line is three Euler angles, applied in this order
   fixed_axes: Bool,  // the Euler angles turn about the rig's axes, and not the die's
   radians: Bool,  // the Euler angles are in radians, and not degrees
-  header: Bool,  // pass over the log's first row, if it's column titles
+  header: Bool,  // the log's first row is column titles, and mustn't read as a roll
   by_die: Bool,  // each line starts with its die's name, and each die is tested too
   alpha: Alpha?,  // with --by-die, roughly the chance of failing any fair die, 0.05 by default
 }

@@ -864,11 +864,11 @@ test "a row of titles gets the answer that it would as a comment" with scenarios
   })
 }
 
-test "--header loses no roll, and hides no damage, in a log with no titles" with scenarios {
+test "--header leaves a malformed first row listed, in a log with no titles" with scenarios {
   with_tool(() => {
     (format, roll) = each(rolls_by_format)
     command = "d6.die - --tilt-limit 5 {format}"
-    for first in [roll, "{roll}x", roll[..3], "#N/A,#N/A,#N/A", ",,", "w,x,y,z\r{roll}"] {
+    for first in ["{roll}x", roll[..3], "#N/A,#N/A,#N/A", ",,", "w,x,y,z\r{roll}"] {
       for log in [first, "# w x y z\n{first}\n{roll}\n", "{first}\nw,x,y,z\n"] {
         expect run_command("{command} --header", input: log) == run_command(command, input: log)
       }
@@ -969,5 +969,30 @@ test "--header refuses numbered titles, which could be a roll" with scenarios {
       == roll_in_place_of_titles(1)
     expect run_command("{by_die} --header", input: "# batch 7\n\nDie,10,20,30\nA,0,0,90\n")
       == roll_in_place_of_titles(3)
+  })
+}
+
+test "--header refuses a log that starts with a roll, tilted or not" with scenarios {
+  with_tool(() => {
+    (format, roll) = each(rolls_by_format)
+    command = "d6.die - --tilt-limit 5 {format} --header"
+    for before in ["", "\u{feff}", "# w x y z\n", "\t\t\n \n"] {
+      for after in ["", "\n{roll}\n", "\nw,x,y,z\n", "\r\n\0"] {
+        expect run_command(command, input: "{before}{roll}{after}")
+          == roll_in_place_of_titles(before.count("\n") + 1)
+      }
+    }
+  })
+}
+
+test "numbered titles that aren't a roll are listed, and not refused" with scenarios {
+  with_tool(() => {
+    command = "d6.die - --tilt-limit 5 --quaternion wxyz --header"
+    expect run_command(command, input: "0,1,2,3\n1,0,0,0\n0,1,0,0\n") == CommandResult {
+      exit_code: 1,
+      stderr: "die-audit: the report lists malformed lines, starting at line 1\n",
+      stdout: one_and_six
+        + "Malformed lines: 1\n  line 1: the quaternion's length isn't within 0.02 of 1\n",
+    }
   })
 }
