@@ -996,3 +996,36 @@ test "numbered titles that aren't a roll are listed, and not refused" with scena
     }
   })
 }
+
+test "a damaged first roll that's taken for titles is shown" with scenarios {
+  with_tool(() => {
+    row = each("ERR,ERR,ERR", `"0","0","90"`, "1e999 1e999 1e999")
+    rolls = "0 0 0\n0 -90 0\n0 0 90\n0 0 -90\n0 90 0\n{"0 0 180\n".repeat(4)}0 0 20\n"
+    expect run_command("{pooled} --header", input: "# yaw,pitch,roll\n{row}\n{rolls}")
+      == CommandResult {
+        stdout: """
+          Rolls: 10
+          Called: 9
+
+          Face  Count
+             1      1
+             2      1
+             3      1
+             4      1
+             5      1
+             6      4
+
+          Chi-square: 5.000
+          Degrees of freedom: 5
+          p-value: 0.4159
+          With fewer than 30 called rolls, this p-value is only rough.
+
+          Too tilted to call (above 5 degrees): 1
+            line 12: 20 degrees from face 1
+          Malformed lines: 0
+          Column titles (line 2): {row}
+
+          """,
+      }
+  })
+}
