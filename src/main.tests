@@ -1029,3 +1029,29 @@ test "a damaged first roll that's taken for titles is shown" with scenarios {
       }
   })
 }
+
+table Cell  | logged: Str {
+  word      | "yaw"
+  error     | "ERR"
+  number    | "0"
+  quoted    | `"90"`
+  too_large | "1e999"
+  missing   | "#N/A"
+  control   | "\u{1b}"
+  zeroed    | "\0"
+}
+
+test "with --header, any first row is named by its line number" (first: Cell, rest: List<Cell>)
+    with scenarios {
+  with_tool(() => {
+    row = ([first] + rest).map(cell => cell.logged).join(each(",", "\t"))
+    (format, roll) = each(rolls_by_format)
+    outcome =
+      run_command("d6.die - --tilt-limit 5 {format} --header", input: "# rig\n{row}\n{roll}\n")
+    match outcome.exit_code {
+      0 => expect outcome.stdout.contains("\nColumn titles (line 2): ")
+      1 => expect outcome.stdout.contains("\nMalformed lines: 1\n  line 2: ")
+      else => expect outcome == roll_in_place_of_titles(2)
+    }
+  })
+}
