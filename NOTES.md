@@ -16,9 +16,9 @@
 10. With `--by-die`, each roll counts toward the die that its line names, and no other. The dice's rolls and counts add up to the pooled ones.
 11. A tested die's counts, statistic and p-value are those that its rolls would get alone.
 12. A die fails exactly when Holm's method says so. An untested die never fails, and changes no other's verdict.
-13. With `--header`, a log that starts with column titles gets the report and exit code that it would get if that row were made a comment.
+13. With `--header`, a log that starts with column titles gets the report and exit code that it would get if that row were made a comment and `--header` left out, except that the report ends by showing the row.
 14. A log line that holds a zero byte is never passed over or tallied.
-15. With `--header`, the first row is never tallied.
+15. With `--header`, the first row is never tallied, and no report omits it without giving its line number.
 
 ## Other rules
 - Counts are printed in the order that the faces are defined, including those that never came up.
@@ -36,6 +36,7 @@
 - Line numbers count blank lines and comments. Without `--header`, a row of titles is malformed. So are `#N/A`, `nan`, `inf` and a field that commas leave empty.
 - To tell titles from a damaged roll, `nan`, `inf` and `#N/A` count as numbers, in either case and with any sign. Empty fields are left out, and with `--by-die` so is the first of two to five fields, which could be a name. So `,yaw,pitch,roll` is titles, and `nan nan nan`, `,,` and a named `A,,,` are malformed.
 - A blank line with a tab is still malformed if it comes before the titles, but it doesn't take their place as the first row. Any other malformed line does.
+- Where titles are shown, a character is a Unicode code point, and the control characters are U+0000 to U+001F and U+007F to U+009F. Each byte that isn't UTF-8 gets its own `?`. Control characters become spaces before the ends are trimmed, and a byte order mark at either end is trimmed on any line. If nothing is left, the line is still printed.
 - Between numbers, a run of whitespace is one separator, even if it has several tabs, so that columns can be lined up.
 - Lines end with LF or CR LF. CR alone doesn't end one, so a log of several rolls that uses it is one malformed line, even if it starts with titles.
 - A last line with no line ending is trusted, since hand-written logs often end that way. So if a rig dies while it's writing `0 0 179.5`, then `0 0 1` is tallied, and the exit code is 0.

@@ -12,6 +12,7 @@ pub data DieTally { roll_count: Int, counts: List<Int> }
 // `number` is the one on the face that was nearest vertical.
 pub data TiltedRoll { line_number: Int, number: Int, tilt: Angle, die_name: Text? }
 pub data MalformedLine { line_number: Int, problem: Problem }
+pub data Titles { line_number: Int, row: List<u8> }
 
 pub type Audit {
   pub readonly die: Die,
@@ -20,6 +21,7 @@ pub type Audit {
   pub readonly by_die: Map<Text, DieTally> = Map(),  // The key is the die's name.
   pub readonly tilted: List<TiltedRoll> = [],
   pub readonly malformed: List<MalformedLine> = [],
+  pub readonly titles: Titles? = none,
   pub readonly roll_count: Int = 0,
   pub readonly line_count: Int = 0,
   pub readonly entries: ProofOnly<List<Entry>> = proof_only([]),  // One for each line so far.
@@ -140,7 +142,7 @@ spec fn line_numbers_where(entries: [Entry], passes: fn(Entry) -> Bool) -> [Int]
 pub fn Audit.new(die: Die, tilt_limit: Angle) -> Audit {
   claim identical(result.die, die) and result.tilt_limit == tilt_limit
   claim result.entries.is_empty() and result.line_count == 0 and result.roll_count == 0
-  claim result.tilted.is_empty() and result.malformed.is_empty()
+  claim result.tilted.is_empty() and result.malformed.is_empty() and result.titles is none
 
   var tallies = Map<Int, Tally>()
   for index, face in die.faces { tallies[index] = Tally { number: face.number, count: 0 } }
@@ -235,6 +237,12 @@ pub fn Audit.record(edit self, entry: Entry) {
       }
     }
   }
+}
+
+// Records the log's next line as its column titles, which count as a comment but are kept.
+pub fn Audit.record_titles(edit self, row: [u8]) {
+  @record(:blank_or_comment)
+  @titles = Titles { line_number: @line_count, row }
 }
 
 // Adds a roll to the named die. `called_face` is none if the roll was too tilted.

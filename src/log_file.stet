@@ -3,7 +3,7 @@
 // This splits the lines itself, since a proof can't tie those of `Reader.each_line` to the file.
 import io
 import system
-import ./audit { Audit, adds_up }
+import ./audit { Audit, Titles, adds_up }
 import ./comments
 import ./dice { Die }
 import ./geometry { Angle }
@@ -40,6 +40,12 @@ spec fn has_titles_at(lines: [List<u8>], index: Int, naming: Naming) -> Bool {
   require 0 <= index < lines.size
 
   is_first_row(lines, index) and rig_log.is_titles(lines[index], naming)
+}
+
+spec fn is_titles_of(lines: [List<u8>], titles: Titles, naming: Naming) -> Bool {
+  1 <= titles.line_number <= lines.size
+    and has_titles_at(lines, titles.line_number - 1, naming)
+    and titles.row == lines[titles.line_number - 1]
 }
 
 // Buffers the next line, and returns its size with its ending. That's 0 at the end of the input.
@@ -112,12 +118,23 @@ pub fn audit_log(
     }
   }
 
-  // The row where the titles should be never counts as a roll.
+  // The row where the titles should be never counts as a roll. Unless it's listed as malformed,
+  // it's kept under its line number.
   claim every contents: List<u8> {
     if succeeds and has_header and io.holds((old input).name, contents) {
       every index, entry in result.entries {
-        if is_first_row(lines_of(contents), index) { entry is not :roll(_, _) }
+        if is_first_row(lines_of(contents), index) {
+          entry is not :roll(_, _)
+            and (entry is :malformed(_) or result.titles?.line_number == index + 1)
+        }
       }
+    }
+  }
+
+  // What's kept is the row that was taken for titles.
+  claim every contents: List<u8> {
+    if succeeds and io.holds((old input).name, contents) and result.titles is some(titles) {
+      has_header and is_titles_of(lines_of(contents), titles, naming)
     }
   }
 
@@ -172,8 +189,13 @@ pub fn audit_log(
     }
 
     invariant every index, entry in audit.entries {
-      if has_header and is_first_row(done, index) { entry is not :roll(_, _) }
+      if has_header and is_first_row(done, index) {
+        entry is not :roll(_, _)
+          and (entry is :malformed(_) or audit.titles?.line_number == index + 1)
+      }
     }
+
+    invariant if audit.titles is some(titles) { has_header and is_titles_of(done, titles, naming) }
 
     invariant awaits_titles == (has_header and every line in done { not is_row(line) })
 
@@ -187,14 +209,15 @@ pub fn audit_log(
     size = buffer_line(edit input)
     if size == 0 { return audit }
     line = without_ending(input.buffered()[..size])
-    var entry = rig_log.parse_line(line, format, naming)
+    entry = rig_log.parse_line(line, format, naming)
     if awaits_titles and (line.has(0) or not comments.is_blank_or_comment(line)) {
       awaits_titles = false
       if entry is :roll(_, _) { fail AmbiguousFirstRow { line_number: audit.line_count + 1 } }
-      if rig_log.is_titles(line, naming) { entry = :blank_or_comment }
+      if rig_log.is_titles(line, naming) { audit.record_titles(line) } else { audit.record(entry) }
+    } else {
+      audit.record(entry)
     }
 
-    audit.record(entry)
     spec done = done + [line]
     input.skip(size)
   }

@@ -644,6 +644,7 @@ test "a row of titles is passed over, but has a line number" with scenarios {
         Too tilted to call (above 5 degrees): 1
           line 4: 12.5 degrees from face 1
         Malformed lines: 0
+        Column titles (line 1): yaw,pitch,roll
 
         """,
     }
@@ -674,6 +675,7 @@ test "titles may follow a byte order mark, comments and blank lines" with scenar
 
           Too tilted to call (above 5 degrees): 0
           Malformed lines: 0
+          Column titles (line 3): "q0","q1","q2","q3"
 
           """,
       }
@@ -713,6 +715,7 @@ test "a row of titles creates no die" with scenarios {
           Too tilted to call (above 5 degrees): 1
             line 4: 20 degrees from face 6 of die A
           Malformed lines: 0
+          Column titles (line 1): Die,Yaw (deg),Pitch (deg),Roll (deg)
 
           """,
       }
@@ -742,6 +745,7 @@ test "titles may have spaces and units, and needn't be ASCII" with scenarios {
 
         Too tilted to call (above 5 degrees): 0
         Malformed lines: 0
+        Column titles (line 1): Yaw (°) Pitch (°) Roll (°)
 
         """,
     }
@@ -775,6 +779,7 @@ test "a second row of titles is malformed" with scenarios {
           Too tilted to call (above 5 degrees): 0
           Malformed lines: 1
             line 3: field 1 isn't a finite number
+          Column titles (line 1): w x y z
 
           """,
       }
@@ -783,8 +788,10 @@ test "a second row of titles is malformed" with scenarios {
 
 test "a log with only titles, or no rows, is an empty log" with scenarios {
   with_tool(() => {
-    (format, log) =
-      each(("--quaternion wxyz", "w,x,y,z"), ("--euler zyx", "# nothing was rolled\n\n"))
+    (format, log, ending) = each(
+      ("--quaternion wxyz", "w,x,y,z", "Column titles (line 1): w,x,y,z\n"),
+      ("--euler zyx", "# nothing was rolled\n\n", ""),
+    )
     scenarios.write_file("rolls.log", log)
     expect run_command("d6.die rolls.log --tilt-limit 5 {format} --header") == CommandResult {
       stdout: """
@@ -803,7 +810,7 @@ test "a log with only titles, or no rows, is an empty log" with scenarios {
 
         Too tilted to call (above 5 degrees): 0
         Malformed lines: 0
-
+        {ending}
         """,
     }
   })
@@ -849,15 +856,17 @@ const rolls_by_format: List<(Text, Text)> = [
   ("--euler xyz --fixed-axes --radians --by-die", "7\t0\t0\t0"),
 ]
 
-test "a row of titles gets the answer that it would as a comment" with scenarios {
+test "a row of titles gets the answer that it would as a comment, and a last line" with scenarios {
   with_tool(() => {
     (format, roll) = each(rolls_by_format)
     command = "d6.die - --tilt-limit 5 {format}"
     for before in ["", "\u{feff}", "# rig 2\n \n", "\t\t\n"] {
       for titles in ["w,x,y,z", "Die\tAngle 1\tAngle 2\tAngle 3", "Orientation"] {
         for after in ["", "\r\n{roll}\r\n", "\n{titles}\n0 0\n{roll}"] {
+          commented = run_command(command, input: "{before}# {titles}{after}")
+          shown = "Column titles (line {before.count("\n") + 1}): {titles.replace("\t", " ")}\n"
           expect run_command("{command} --header", input: "{before}{titles}{after}")
-            == run_command(command, input: "{before}# {titles}{after}")
+            == CommandResult { ..commented, stdout: commented.stdout + shown }
         }
       }
     }

@@ -2,7 +2,7 @@
 import io
 import printf
 import unicode
-import ./audit { Audit, MalformedLine, TiltedRoll }
+import ./audit { Audit, MalformedLine, TiltedRoll, Titles }
 import ./batch { JudgedDie }
 import ./dice { Face }
 import ./fairness
@@ -11,6 +11,8 @@ import ./holm { Alpha }
 
 // Near the bottom of a float's range a p-value loses its digits, and then becomes 0.
 const smallest_printed_p_value = 1e-300
+
+const max_titles_chars = 60
 
 fn p_value_text(p_value: F64) -> Text {
   if p_value < smallest_printed_p_value { return "below {smallest_printed_p_value}" }
@@ -148,6 +150,36 @@ fn malformed_row(line: MalformedLine) -> Text {
   "  line {line.line_number}: {line.problem}\n"
 }
 
+// Turns each control character into a space, and each byte that isn't UTF-8 into a question mark.
+fn printable(row: [u8]) -> Text {
+  var text = "", at = 0
+  while at < row.size {
+    (char, size) = row.decode_char(at) else ('?', 1)
+    text.push_char(if unicode.category(char) == :control { ' ' } else { char })
+    at += size
+  }
+
+  text
+}
+
+fn titles_excerpt(row: [u8]) -> Text {
+  whole = printable(row)
+  trimmed = unicode.trim_where(whole, char => char is ' ' | '\u{feff}')
+  start = trimmed.first_chars(max_titles_chars)
+  if start.size < trimmed.size { "{start}..." } else { start }
+}
+
+fn titles_text(taken: Titles?) -> Text {
+  claim if taken is some(titles) {
+    result.starts_with("Column titles (line {titles.line_number}): ")
+  } else {
+    result == ""
+  }
+
+  titles = taken else return ""
+  "Column titles (line {titles.line_number}): {titles_excerpt(titles.row)}\n"
+}
+
 fn print_tilted(rolls: [TiltedRoll], limit: Angle) {
   claim if succeeds {
     io.printed() == rolls.flat_map(roll => tilted_row(roll, limit).bytes)
@@ -173,17 +205,16 @@ fn print_text(text: Str) {
 // Prints the report in pieces, since its lists can be as long as the log. It only judges each
 // die if it's given an alpha.
 pub fn print(audit: Audit, batch_alpha: Alpha?) {
-  // Each listed roll and malformed line is printed once and in order, and nothing else is.
+  // Each listed roll and malformed line is printed once and in order, then any titles, and nothing
+  // else is.
   spec stated_limit = degrees_text(audit.tilt_limit)
-  claim if succeeds {
-    io.printed()
-      == summary(audit)
-        + (if batch_alpha is some(alpha) { batch_text(audit, alpha) } else { "" })
-        + "Too tilted to call (above {stated_limit} degrees): {audit.tilted.size}\n"
-        + audit.tilted.flat_map(roll => tilted_row(roll, audit.tilt_limit).bytes)
-        + "Malformed lines: {audit.malformed.size}\n"
-        + audit.malformed.flat_map(line => malformed_row(line).bytes)
-  }
+  spec body = summary(audit)
+    + (if batch_alpha is some(alpha) { batch_text(audit, alpha) } else { "" })
+    + "Too tilted to call (above {stated_limit} degrees): {audit.tilted.size}\n"
+    + audit.tilted.flat_map(roll => tilted_row(roll, audit.tilt_limit).bytes)
+    + "Malformed lines: {audit.malformed.size}\n"
+    + audit.malformed.flat_map(line => malformed_row(line).bytes)
+  claim if succeeds { io.printed() == body + titles_text(audit.titles) }
 
   print_text(summary(audit))
   if batch_alpha is some(alpha) { print_text(batch_text(audit, alpha)) }
@@ -192,4 +223,6 @@ pub fn print(audit: Audit, batch_alpha: Alpha?) {
   print_tilted(audit.tilted, audit.tilt_limit)
   print_text("Malformed lines: {audit.malformed.size}\n")
   print_malformed(audit.malformed)
+  prove io.printed() == body
+  print_text(titles_text(audit.titles))
 }
