@@ -1064,3 +1064,84 @@ test "with --header, any first row is named by its line number" (first: Cell, re
     }
   })
 }
+
+fn tilt_warning(share: Str) -> Text {
+  "Warning: {share} rolls were too tilted. Check the definition, the format and that +z is up.\n"
+}
+
+test "a definition that leaves out two opposite faces gets a warning" with scenarios {
+  with_tool(() => {
+    sides = "read up\nface 2 1 0 0\nface 3 0 1 0\nface 4 0 -1 0\nface 5 -1 0 0\n"
+    scenarios.write_file("sides.die", sides)
+    outcome = run_command("sides.die - --tilt-limit 5 --euler zyx", input: example_log)
+    expect outcome.exit_code == 0 and outcome.stderr == ""
+    expect outcome.stdout.contains("p-value: 0.9573\n{tilt_warning("27 of 62")}\nToo tilted")
+  })
+}
+
+test "malformed lines aren't among the rolls that the warning counts" with scenarios {
+  with_tool(() => {
+    log = "0 0 0\n0 -90 0\n0 0 90\n0 0 -90\n0 90 0\n{"0 0 180\n".repeat(3)}0 0 20\nnan 0 0\n"
+    expect run_command(pooled, input: log) == CommandResult {
+      exit_code: 1,
+      stderr: "die-audit: the report lists malformed lines, starting at line 10\n",
+      stdout: """
+        Rolls: 9
+        Called: 8
+
+        Face  Count
+           1      1
+           2      1
+           3      1
+           4      1
+           5      1
+           6      3
+
+        Chi-square: 2.500
+        Degrees of freedom: 5
+        p-value: 0.7765
+        With fewer than 30 called rolls, this p-value is only rough.
+        Warning: 1 of 9 rolls were too tilted. Check the definition, the format and that +z is up.
+
+        Too tilted to call (above 5 degrees): 1
+          line 9: 20 degrees from face 1
+        Malformed lines: 1
+          line 10: field 1 isn't a finite number
+
+        """,
+    }
+  })
+}
+
+test "the warning comes even if no roll was called, and long titles are cut" with scenarios {
+  with_tool(() => {
+    log = "\u{feff}  Yaw of the die (°)\tPitch of the die (°)\tRoll of the die (°), from rig 2\r\n"
+      + "0\t0\t30\r\n0\t0\tnan\r\n"
+    expect run_command("{pooled} --header", input: log) == CommandResult {
+      exit_code: 1,
+      stderr: "die-audit: the report lists malformed lines, starting at line 3\n",
+      stdout: """
+        Rolls: 1
+        Called: 0
+
+        Face  Count
+           1      0
+           2      0
+           3      0
+           4      0
+           5      0
+           6      0
+
+        No rolls were called, so there's nothing to test.
+        Warning: 1 of 1 rolls were too tilted. Check the definition, the format and that +z is up.
+
+        Too tilted to call (above 5 degrees): 1
+          line 2: 30 degrees from face 1
+        Malformed lines: 1
+          line 3: field 3 isn't a finite number
+        Column titles (line 1): Yaw of the die (°) Pitch of the die (°) Roll of the die (°),...
+
+        """,
+    }
+  })
+}
