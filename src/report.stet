@@ -76,10 +76,16 @@ fn fairness_text(audit: Audit) -> Text {
 }
 
 fn summary(audit: Audit) -> Text {
-  // The rolls that are said to be called are those in the table.
+  // The rolls that are said to be called are those in the table. The test comes with a warning
+  // exactly when that's fewer than nine in ten.
+  spec called = counts_of(audit).sum()
+  spec warning = "Warning: {audit.tilted.size} of {audit.roll_count} rolls were too tilted. "
+    + "Check the definition, the format and that +z is up.\n"
   claim result
-    == "Rolls: {audit.roll_count}\nCalled: {counts_of(audit).sum()}\n\n"
-      + "{counts_table(audit)}\n{fairness_text(audit)}\n"
+    == "Rolls: {audit.roll_count}\nCalled: {called}\n\n"
+      + "{counts_table(audit)}\n{fairness_text(audit)}"
+      + (if 10 * called < 9 * audit.roll_count { warning } else { "" })
+      + "\n"
 
   totals = "Rolls: {audit.roll_count}\nCalled: {audit.called_count()}\n"
   "{totals}\n{counts_table(audit)}\n{fairness_text(audit)}\n"
