@@ -1,7 +1,7 @@
 # Notes
 
 ## Open questions
-- Should a definition be refused for a zero byte in a comment? The rule is only given for logs, so it isn't. Zeros that run on from a comment can hide `face` lines, and the die is accepted if the rest still balance.
+- Should a definition be refused for a zero byte in a comment? The rule is only given for logs, so it isn't. Zeros that run on from a comment can hide `face` lines, and the die is accepted if the rest still balance. The only sign is then more tilted rolls, with the warning if there are enough.
 
 ## Rules that must always hold
 1. No roll is lost or counted twice. Each is tallied under exactly one face or listed as too tilted, and the tallies add up to the rolls that weren't listed.
@@ -19,6 +19,7 @@
 13. With `--header`, a log that starts with column titles gets the report and exit code that it would get if that row were made a comment and `--header` left out, except that the report ends by showing the row.
 14. A log line that holds a zero byte is never passed over or tallied.
 15. With `--header`, the first row is never tallied, and no report omits it without giving its line number.
+16. The warning about tilted rolls comes exactly when more than a tenth of the rolls are too tilted.
 
 ## Other rules
 - Counts are printed in the order that the faces are defined, including those that never came up.

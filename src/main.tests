@@ -42,6 +42,7 @@ test "a log with every kind of line" with scenarios {
         Degrees of freedom: 5
         p-value: 0.7
         With fewer than 30 called rolls, this p-value is only rough.
+        Warning: 1 of 4 rolls were too tilted. Check the definition, the format and that +z is up.
 
         Too tilted to call (above 5 degrees): 1
           line 6: 30.018 degrees from face 1
@@ -127,6 +128,7 @@ test "rows follow the definition, whatever the faces' numbers" with scenarios {
         Degrees of freedom: 3
         p-value: 0.343
         With fewer than 20 called rolls, this p-value is only rough.
+        Warning: 2 of 8 rolls were too tilted. Check the definition, the format and that +z is up.
 
         Too tilted to call (above 5 degrees): 2
           line 5: 30 degrees from face 0
@@ -210,6 +212,7 @@ test "a tied face that's above the limit isn't tallied, but may be named" with s
         Degrees of freedom: 5
         p-value: 0.4159
         With fewer than 30 called rolls, this p-value is only rough.
+        Warning: 1 of 2 rolls were too tilted. Check the definition, the format and that +z is up.
 
         Too tilted to call (above 49 degrees): 1
           line 1: 50 degrees from face 1
@@ -640,6 +643,7 @@ test "a row of titles is passed over, but has a line number" with scenarios {
         Degrees of freedom: 5
         p-value: 0.7
         With fewer than 30 called rolls, this p-value is only rough.
+        Warning: 1 of 4 rolls were too tilted. Check the definition, the format and that +z is up.
 
         Too tilted to call (above 5 degrees): 1
           line 4: 12.5 degrees from face 1
@@ -706,6 +710,7 @@ test "a row of titles creates no die" with scenarios {
           Degrees of freedom: 5
           p-value: 0.5494
           With fewer than 30 called rolls, this p-value is only rough.
+          Warning: 1 of 3 rolls were too tilted. Check the definition, the format and that +z is up.
 
           Die  Rolls  Called  1  2  3  4  5  6  Chi-square  p-value   Verdict
             A      2       1  1  0  0  0  0  0           -        -  untested

@@ -75,6 +75,13 @@ fn fairness_text(audit: Audit) -> Text {
   text
 }
 
+// A wrong setup tilts rolls, and those that are left can make a loaded die look fair.
+fn tilt_warning(audit: Audit) -> Text {
+  if audit.tilted.size * 10 <= audit.roll_count { return "" }
+  "Warning: {audit.tilted.size} of {audit.roll_count} rolls were too tilted. "
+    + "Check the definition, the format and that +z is up.\n"
+}
+
 fn summary(audit: Audit) -> Text {
   // The rolls that are said to be called are those in the table. The test comes with a warning
   // exactly when that's fewer than nine in ten.
@@ -88,7 +95,7 @@ fn summary(audit: Audit) -> Text {
       + "\n"
 
   totals = "Rolls: {audit.roll_count}\nCalled: {audit.called_count()}\n"
-  "{totals}\n{counts_table(audit)}\n{fairness_text(audit)}\n"
+  "{totals}\n{counts_table(audit)}\n{fairness_text(audit)}{tilt_warning(audit)}\n"
 }
 
 fn verdict_cells(verdict: batch.Verdict) -> List<Text> {
