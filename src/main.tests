@@ -1150,3 +1150,40 @@ test "the warning comes even if no roll was called, and long titles are cut" wit
     }
   })
 }
+
+test "the summary counts the dice that a mistyped name leaves untested" with scenarios {
+  with_tool(() => {
+    even = interleaved(d6_poses, [("M2", [5, 5, 5, 5, 5, 5])]).join("")
+    loaded = interleaved(d6_poses, [("M10", [3, 3, 3, 3, 3, 14])]).join("")
+    expect run_command(by_die, input: "{even}m10 0 0 180\n{loaded}Z 0 0 160\n") == CommandResult {
+      stdout: """
+        Rolls: 61
+        Called: 60
+
+        Face  Count
+           1      8
+           2      8
+           3      8
+           4      8
+           5      8
+           6     20
+
+        Chi-square: 12.000
+        Degrees of freedom: 5
+        p-value: 0.03479
+
+        Die  Rolls  Called  1  2  3  4  5   6  Chi-square  p-value   Verdict
+         M2     30      30  5  5  5  5  5   5       0.000        1      pass
+        m10      1       1  0  0  0  0  0   1           -        -  untested
+        M10     29      29  3  3  3  3  3  14           -        -  untested
+          Z      1       0  0  0  0  0  0   0           -        -  untested
+
+        Failed dice (alpha 0.05): 0 of 1 tested, 3 untested
+        Too tilted to call (above 5 degrees): 1
+          line 61: 20 degrees from face 6 of die Z
+        Malformed lines: 0
+
+        """,
+    }
+  })
+}
