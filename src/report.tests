@@ -146,3 +146,26 @@ test "the warning starts just above a tenth of the rolls" {
 
   expect summary(audit).contains("\nWarning: ") == is_warned
 }
+
+// A d4 is tested from 20 called rolls, so dice are drawn on both sides of that.
+type FewRolls = Int where 0 <= it <= 12
+
+test "a batch's summary accounts for every die in its table" (batch_counts: List<[FewRolls; 4]>) {
+  die = Shape.d4.die()
+  var audit = Audit(die, 5)
+  for index, counts in batch_counts {
+    audit.record(:roll(samples.showing(die, 0, 0.0, 10.0), "D{index}"))
+    for face_index, count in counts {
+      flat = samples.showing(die, face_index, 0.0, 0.0)
+      for _ in 0..count { audit.record(:roll(flat, "D{index}")) }
+    }
+  }
+
+  text = batch_text(audit, 0.05)
+  (rows, some(ending)) = text.cut_text("\nFailed dice (alpha 0.05): ") else panic("it has both")
+  (passed, failed) = (rows.count(" pass\n"), rows.count(" fail\n"))
+  untested = batch_counts.size - passed - failed
+  stated = ending.lines()[0].words().filter_map(word => word.to_int())
+  expect stated[..2] == [failed, passed + failed]
+  expect stated[2..] == [untested].filter(count => count > 0)
+}
