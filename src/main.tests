@@ -422,7 +422,7 @@ test "untested dice don't count toward the bounds" with scenarios {
           D     30      29  29   0   0   0   0   0           -         -  untested
           E      1       0   0   0   0   0   0   0           -         -  untested
 
-        Failed dice (alpha 0.05): 2 of 3 tested
+        Failed dice (alpha 0.05): 2 of 3 tested, 2 untested
           B: face 6 has 20 of 60 called rolls
           A: face 1 has 0 of 66 called rolls
         Too tilted to call (above 5 degrees): 2
@@ -540,7 +540,7 @@ test "a malformed line belongs to no die" with scenarios {
                                        A      1       1  0  0  0  0  0  1           -        -  untested
         xxxxxxxxxxxxxxxxxxxxxxxxxxxxxxxx      1       1  0  0  1  0  0  0           -        -  untested
 
-        Failed dice (alpha 0.05): 0 of 0 tested
+        Failed dice (alpha 0.05): 0 of 0 tested, 3 untested
         Too tilted to call (above 5 degrees): 0
         Malformed lines: 9
           line 1: field 2 isn't a finite number
@@ -716,7 +716,7 @@ test "a row of titles creates no die" with scenarios {
             A      2       1  1  0  0  0  0  0           -        -  untested
             B      1       1  0  0  0  0  1  0           -        -  untested
 
-          Failed dice (alpha 0.05): 0 of 0 tested
+          Failed dice (alpha 0.05): 0 of 0 tested, 2 untested
           Too tilted to call (above 5 degrees): 1
             line 4: 20 degrees from face 6 of die A
           Malformed lines: 0

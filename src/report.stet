@@ -133,8 +133,10 @@ fn failed_row(die: JudgedDie, faces: [Face]) -> Text {
 fn failures_text(judged: [JudgedDie], faces: [Face], alpha: Alpha) -> Text {
   failed = judged.filter(die => die.verdict is :failed(_))
   tested_count = judged.count(die => die.verdict is not :untested)
+  untested_count = judged.size - tested_count
+  untested = if untested_count > 0 { ", {untested_count} untested" } else { "" }
   stated_alpha = alpha.text().without_trailing_zeros()
-  "Failed dice (alpha {stated_alpha}): {failed.size} of {tested_count} tested\n"
+  "Failed dice (alpha {stated_alpha}): {failed.size} of {tested_count} tested{untested}\n"
     + failed.map(die => failed_row(die, faces)).join("")
 }
 

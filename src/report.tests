@@ -73,7 +73,7 @@ test "a batch's report has a column for each face, in order and under its number
        M2     20      20   5     5   5  5       0.000             1      pass
       M10     27      27   9     9   9  0       9.000       0.02929      fail
 
-    Failed dice (alpha 0.1): 2 of 3 tested
+    Failed dice (alpha 0.1): 2 of 3 tested, 1 untested
       stuck: face -1 has 1000 of 1000 called rolls
       M10: face 0 has 0 of 27 called rolls
     Too tilted to call (above 5 degrees): 1

@@ -78,7 +78,7 @@ for row, (name, tally) in zip(table[1:], counts.items()):
         failed_rows.append(f"  {name}: face {face + 1} has {tally[face]} of {called} called rolls")
 
 assert lists == [
-    f"Failed dice (alpha {ALPHA}): {len(failed)} of {len(tests)} tested",
+    f"Failed dice (alpha {ALPHA}): {len(failed)} of {len(tests)} tested, {DICE - len(tests)} untested",
     *failed_rows,
     f"Too tilted to call (above 5 degrees): {len(tilted)}",
     *tilted,
