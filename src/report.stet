@@ -238,6 +238,6 @@ pub fn print(audit: Audit, batch_alpha: Alpha?) {
   print_tilted(audit.tilted, audit.tilt_limit)
   print_text("Malformed lines: {audit.malformed.size}\n")
   print_malformed(audit.malformed)
-  prove io.printed() == body
+  prove io.printed() == body  // Without this step, the claim takes a long search.
   print_text(titles_text(audit.titles))
 }
