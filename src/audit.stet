@@ -212,7 +212,7 @@ pub fn Audit.record(edit self, entry: Entry) {
   @entries = proof_only(@entries + [entry])
   @line_count += 1
   match entry {
-    :blank_or_comment => {}
+    :passed_over => {}
     :malformed(problem) => @malformed.push(MalformedLine { line_number: @line_count, problem })
     :roll(orientation, die_name) => {
       landing = @die.landing(orientation, @tilt_limit)
@@ -239,9 +239,9 @@ pub fn Audit.record(edit self, entry: Entry) {
   }
 }
 
-// Records the log's next line as its column titles, which count as a comment but are kept.
+// Records the log's next line as its column titles, which are passed over but kept for the report.
 pub fn Audit.record_titles(edit self, row: [u8]) {
-  @record(:blank_or_comment)
+  @record(:passed_over)
   @titles = Titles { line_number: @line_count, row }
 }
 

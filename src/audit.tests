@@ -93,7 +93,7 @@ test "an audit agrees with how its rolls were made" (
         audit.record(:malformed(:not_unit_length))
         malformed_lines.push(index + 1)
       }
-      :blank => audit.record(:blank_or_comment)
+      :blank => audit.record(:passed_over)
     }
   }
 
@@ -132,7 +132,7 @@ test "each die is tallied as it would be alone, and they add up to the batch" (
         alone.get_or_insert(mould.name, Audit(die, 10)).record(roll(die, face_index, F64(tilt)))
       }
       :damaged => batch.record(:malformed(:not_a_name))
-      :blank => batch.record(:blank_or_comment)
+      :blank => batch.record(:passed_over)
     }
   }
 

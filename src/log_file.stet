@@ -39,7 +39,7 @@ spec fn is_first_row(lines: [List<u8>], index: Int) -> Bool {
 spec fn has_titles_at(lines: [List<u8>], index: Int, naming: Naming) -> Bool {
   require 0 <= index < lines.size
 
-  is_first_row(lines, index) and rig_log.is_titles(lines[index], naming)
+  is_first_row(lines, index) and not lines[index].has(0) and rig_log.is_titles(lines[index], naming)
 }
 
 spec fn is_titles_of(lines: [List<u8>], titles: Titles, naming: Naming) -> Bool {
@@ -99,7 +99,7 @@ pub fn audit_log(
     if succeeds and io.holds((old input).name, contents) {
       result.entries.size == lines_of(contents).size and every index, line in lines_of(contents) {
         if has_header and has_titles_at(lines_of(contents), index, naming) {
-          result.entries[index] is :blank_or_comment
+          result.entries[index] is :passed_over
         } else {
           identical(result.entries[index], rig_log.parse_line(line, format, naming))
         }
@@ -178,7 +178,7 @@ pub fn audit_log(
     invariant every index, line in done {
       line.size <= Size.max_items()
         and if has_header and has_titles_at(done, index, naming) {
-          audit.entries[index] is :blank_or_comment
+          audit.entries[index] is :passed_over
         } else {
           identical(audit.entries[index], rig_log.parse_line(line, format, naming))
         }
@@ -210,10 +210,14 @@ pub fn audit_log(
     if size == 0 { return audit }
     line = without_ending(input.buffered()[..size])
     entry = rig_log.parse_line(line, format, naming)
-    if awaits_titles and (line.has(0) or not comments.is_blank_or_comment(line)) {
+    if awaits_titles and rig_log.kind_of(line).is_row {
       awaits_titles = false
       if entry is :roll(_, _) { fail AmbiguousFirstRow { line_number: audit.line_count + 1 } }
-      if rig_log.is_titles(line, naming) { audit.record_titles(line) } else { audit.record(entry) }
+      if rig_log.kind_of(line) == :filled and rig_log.is_titles(line, naming) {
+        audit.record_titles(line)
+      } else {
+        audit.record(entry)
+      }
     } else {
       audit.record(entry)
     }

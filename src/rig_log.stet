@@ -51,11 +51,26 @@ Problem is Shown {
   }
 }
 
-// A blank line that has a tab is malformed. Titles that are passed over count as a comment.
-pub type Entry =
-  | roll(orientation: Orientation, die_name: Text?)
-  | malformed(Problem)
-  | blank_or_comment
+// What a line means to the audit. Column titles are passed over, as a comment is.
+pub type Entry = roll(orientation: Orientation, die_name: Text?) | malformed(Problem) | passed_over
+
+// What a line looks like, before its fields are read. With --header, the first row is where the
+// titles should be.
+pub table LineKind | is_row: Bool {
+  unused           | false  // A comment, or a blank line with no tab.
+  empty_cells      | false  // A blank line with a tab.
+  zeroed           | true   // Any line with a zero byte.
+  filled           | true
+}
+
+pub fn kind_of(line: [u8]) -> LineKind {
+  // A crash that zeroes line endings joins rolls onto the line before them, even if it's a comment.
+  if line.has(0) { return :zeroed }
+  if not comments.is_blank_or_comment(line) { return :filled }
+
+  // In a tab-separated log, a reading that the rig missed leaves only whitespace.
+  if line.has('\t') and line.words().first() is none { :empty_cells } else { :unused }
+}
 
 // Splits a line at its commas, or at whitespace if it has none. An empty field is kept, so that a
 // missing value can't shift the ones after it.
@@ -64,9 +79,6 @@ fn split_fields(line: [u8]) -> List<[u8]> {
 
   if line.has(',') { line.split(',').map(field => field.trim()) } else { line.words().list() }
 }
-
-// In a tab-separated log, a reading that the rig missed leaves only whitespace.
-fn is_empty_row(line: [u8]) -> Bool { line.has('\t') and line.words().first() is none }
 
 fn parse_name(field: [u8]) -> Text {
   claim succeeds == is_name(field)
@@ -80,6 +92,7 @@ fn parse_name(field: [u8]) -> Text {
 
 // Returns a line's name, if the log has them, and its numbers.
 fn parse_fields(line: [u8], naming: Naming, count: Size) -> (Text?, List<F64>) {
+  claim never fails Problem.zero_byte
   claim succeeds == (has_numbers(line, naming, count) and has_name(line, naming))
   claim if succeeds {
     result.1.size == count
@@ -151,6 +164,13 @@ table reversed(order: space.EulerOrder) -> space.EulerOrder {
   :xyx or :xzx or :yxy or :yzy or :zxz or :zyz => order
 }
 
+fn parse_roll(line: [u8], format: Format, naming: Naming) -> Entry {
+  match format {
+    :quaternion(order) => parse_quaternion(line, naming, order)
+    :euler(order, axes, unit) => parse_euler(line, naming, order, axes, unit)
+  }
+}
+
 // Whether the field is a number, or what a rig or a spreadsheet writes in place of one.
 fn is_reading(field: [u8]) -> Bool {
   unsigned = field.strip_prefix("-") else field.strip_prefix("+") else field
@@ -160,19 +180,16 @@ fn is_reading(field: [u8]) -> Bool {
     or unsigned.equals_no_case_ascii("#N/A")
 }
 
-// Whether the row is column titles, and not a roll or what's left of one. Titles may be worded in
-// any way, except that a number has to follow a word, as in `Angle 1`.
+// Whether a filled row is column titles, and not a roll or what's left of one. Titles may be worded
+// in any way, except that a number has to follow a word, as in `Angle 1`.
 pub fn is_titles(row: [u8], naming: Naming) -> Bool {
-  // A row that has a roll's numbers or a zero byte is never taken for titles.
+  // A row that has a roll's numbers is never taken for titles.
   claim if has_numbers(row, naming, 3) or has_numbers(row, naming, 4) { not result }
-  claim if row.has(0) { not result }
 
-  // An undamaged row of nothing but words always is.
-  claim if not row.has(0) and not row.trim().has('\r') and not fields_of(row).is_empty() {
+  // A single row of nothing but words always is.
+  claim if not row.trim().has('\r') and not fields_of(row).is_empty() {
     result or any field in fields_of(row) { field.is_empty() or is_reading(field) }
   }
-
-  if row.has(0) { return false }
 
   // A log with only carriage returns for line endings arrives as one row.
   if row.trim().has('\r') { return false }
@@ -250,7 +267,7 @@ pub fn parse_line(line: [u8], format: Format, naming: Naming) -> Entry {
   // Other comments are passed over, and so are blank lines with no tab. Nothing else is.
   spec is_blank = line.word_list().is_empty()
   spec looks_unused = if is_blank { not line.has('\t') } else { comments.is_blank_or_comment(line) }
-  claim (result is :blank_or_comment) == (looks_unused and not line.has(0))
+  claim (result is :passed_over) == (looks_unused and not line.has(0))
 
   // A malformed line never becomes a roll.
   claim if result is :roll(_, _) {
@@ -295,13 +312,9 @@ pub fn parse_line(line: [u8], format: Format, naming: Naming) -> Entry {
       and not (0.98 <= length_of(line, naming) <= 1.02)
   }
 
-  // A crash that zeroes line endings joins rolls onto the line before them, even if it's a comment.
-  if line.has(0) { return :malformed(:zero_byte) }
-  if comments.is_blank_or_comment(line) and not is_empty_row(line) { return :blank_or_comment }
-  match format {
-    :quaternion(order) => parse_quaternion(line, naming, order)
-    :euler(order, axes, unit) => parse_euler(line, naming, order, axes, unit)
-  } catch problem {
-    :malformed(problem)
+  match kind_of(line) {
+    :unused => :passed_over
+    :zeroed => :malformed(:zero_byte)
+    :filled | :empty_cells => parse_roll(line, format, naming) catch problem { :malformed(problem) }
   }
 }

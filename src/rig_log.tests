@@ -103,10 +103,10 @@ test "a line of whitespace is malformed exactly when it has a tab" {
   if line.has('\t') {
     expect parse_line(line, format, :unnamed) == :malformed(:wrong_field_count(field_count, 0))
   } else {
-    expect parse_line(line, format, :unnamed) == :blank_or_comment
+    expect parse_line(line, format, :unnamed) == :passed_over
   }
 
-  expect parse_line("{line}# paused{line}", format, :unnamed) == :blank_or_comment
+  expect parse_line("{line}# paused{line}", format, :unnamed) == :passed_over
 }
 
 test "a name doesn't change what the numbers mean" {
@@ -133,9 +133,22 @@ test "a name has only ASCII letters, digits, dashes and underscores" {
   }
 }
 
+test kind_of {
+  ""             => :unused
+  " \r"          => :unused
+  "\t# batch 7"  => :unused
+  " \t "         => :empty_cells
+  "\t\0"         => :zeroed
+  "# batch\0"    => :zeroed
+  "yaw,pi\0"     => :zeroed
+  "0 0 0"        => :filled
+  ",,"           => :filled
+  "# rig\r0 0 0" => :filled
+}
+
 test parse_line {
-  "", wxyz, :unnamed                        => :blank_or_comment
-  "# batch 7", zyx, :unnamed                => :blank_or_comment
+  "", wxyz, :unnamed                        => :passed_over
+  "# batch 7", zyx, :unnamed                => :passed_over
   "# batch\0", zyx, :unnamed                => :malformed(:zero_byte)
   "\t\0", zyx, :unnamed                     => :malformed(:zero_byte)
   "A\0 0 0 0", zyx, :named                  => :malformed(:zero_byte)
@@ -151,7 +164,7 @@ test parse_line {
   "0 inf 0", zyx, :unnamed                  => :malformed(:not_a_number(2))
   "1e999 0 0", zyx, :unnamed                => :malformed(:not_a_number(1))
   [0xff, ' ', '0', ' ', '0'], zyx, :unnamed => :malformed(:not_a_number(1))
-  "# 12 0 0 0", zyx, :named                 => :blank_or_comment
+  "# 12 0 0 0", zyx, :named                 => :passed_over
   "\t\t\t", zyx, :named                     => :malformed(:wrong_field_count(4, 0))
   "0 0 0", zyx, :named                      => :malformed(:wrong_field_count(4, 3))
   "1 0 0 0", wxyz, :named                   => :malformed(:wrong_field_count(5, 4))
