@@ -4,6 +4,7 @@
 import io
 import system
 import ./audit { Audit, Titles, adds_up }
+import ./column_titles
 import ./comments
 import ./dice { Die }
 import ./geometry { Angle }
@@ -39,7 +40,9 @@ spec fn is_first_row(lines: [List<u8>], index: Int) -> Bool {
 spec fn has_titles_at(lines: [List<u8>], index: Int, naming: Naming) -> Bool {
   require 0 <= index < lines.size
 
-  is_first_row(lines, index) and not lines[index].has(0) and rig_log.is_titles(lines[index], naming)
+  is_first_row(lines, index)
+    and not lines[index].has(0)
+    and column_titles.is_titles(lines[index], naming)
 }
 
 spec fn is_titles_of(lines: [List<u8>], titles: Titles, naming: Naming) -> Bool {
@@ -213,7 +216,7 @@ pub fn audit_log(
     if awaits_titles and rig_log.kind_of(line).is_row {
       awaits_titles = false
       if entry is :roll(_, _) { fail AmbiguousFirstRow { line_number: audit.line_count + 1 } }
-      if rig_log.kind_of(line) == :filled and rig_log.is_titles(line, naming) {
+      if rig_log.kind_of(line) == :filled and column_titles.is_titles(line, naming) {
         audit.record_titles(line)
       } else {
         audit.record(entry)

@@ -12,7 +12,6 @@ const length_tolerance = 0.02
 const rounding_allowance = 1e-12
 
 const max_name_size = 32
-const max_roll_fields = 5  // A name and a quaternion.
 
 pub type QuaternionOrder = wxyz | xyzw
 
@@ -74,7 +73,7 @@ pub fn kind_of(line: [u8]) -> LineKind {
 
 // Splits a line at its commas, or at whitespace if it has none. An empty field is kept, so that a
 // missing value can't shift the ones after it.
-fn split_fields(line: [u8]) -> List<[u8]> {
+pub fn split_fields(line: [u8]) -> List<[u8]> {
   claim result == fields_of(line)
 
   if line.has(',') { line.split(',').map(field => field.trim()) } else { line.words().list() }
@@ -171,48 +170,8 @@ fn parse_roll(line: [u8], format: Format, naming: Naming) -> Entry {
   }
 }
 
-// Whether the field is a number, or what a rig or a spreadsheet writes in place of one.
-fn is_reading(field: [u8]) -> Bool {
-  unsigned = field.strip_prefix("-") else field.strip_prefix("+") else field
-  field.to_float() is not none
-    or unsigned.equals_no_case_ascii("nan")
-    or unsigned.equals_no_case_ascii("inf")
-    or unsigned.equals_no_case_ascii("#N/A")
-}
-
-// Whether a filled row is column titles, and not a roll or what's left of one. Titles may be worded
-// in any way, except that a number has to follow a word, as in `Angle 1`.
-pub fn is_titles(row: [u8], naming: Naming) -> Bool {
-  // A row that has a roll's numbers is never taken for titles.
-  claim if has_numbers(row, naming, 3) or has_numbers(row, naming, 4) { not result }
-
-  // A single row of nothing but words always is.
-  claim if not row.trim().has('\r') and not fields_of(row).is_empty() {
-    result or any field in fields_of(row) { field.is_empty() or is_reading(field) }
-  }
-
-  // A log with only carriage returns for line endings arrives as one row.
-  if row.trim().has('\r') { return false }
-
-  // A die's name may be a word too, so it's left out of a row that could be a name and readings.
-  fields = split_fields(row)
-  start = if 1 < fields.size <= max_roll_fields { naming.name_fields } else { 0 }
-  var has_word = false, follows_word = false
-  for at in start..fields.size {
-    if is_reading(fields[at]) {
-      if not follows_word { return false }
-      follows_word = false
-    } else if not fields[at].is_empty() {
-      has_word = true
-      follows_word = true
-    }
-  }
-
-  has_word
-}
-
 // These are the claims' own account of a line, so keep them apart from the parser's helpers.
-spec fn fields_of(line: [u8]) -> List<List<u8>> {
+pub spec fn fields_of(line: [u8]) -> List<List<u8>> {
   if line.has(',') { line.parts(',').map(part => part.trim()) } else { line.word_list() }
 }
 
@@ -240,7 +199,7 @@ spec fn number_in(field: [u8]) -> F64? {
 }
 
 // Whether the line is exactly this many finite numbers, after any name.
-spec fn has_numbers(line: [u8], naming: Naming, count: Int) -> Bool {
+pub spec fn has_numbers(line: [u8], naming: Naming, count: Int) -> Bool {
   fields_of(line).size == first_number_of(naming) + count and every at, field in fields_of(line) {
     at < first_number_of(naming) or number_in(field) is not none
   }
