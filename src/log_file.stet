@@ -8,7 +8,7 @@ import ./column_titles
 import ./comments
 import ./dice { Die }
 import ./geometry { Angle }
-import ./rig_log { Format, Naming }
+import ./rig_log { Layout, Naming }
 
 const byte_order_mark = "\u{feff}"
 
@@ -82,14 +82,7 @@ fn without_ending(line: [u8]) -> [u8] {
   ended.strip_suffix("\r") else ended
 }
 
-pub fn audit_log(
-  take input: io.Reader,
-  format: Format,
-  naming: Naming,
-  has_header: Bool,
-  die: Die,
-  tilt_limit: Angle,
-) -> Audit {
+pub fn audit_log(take input: io.Reader, layout: Layout, die: Die, tilt_limit: Angle) -> Audit {
   proved require input.position() == 0 and input.end == system.no_limit
 
   claim never uses files except [files.read]
@@ -101,10 +94,10 @@ pub fn audit_log(
   claim every contents: List<u8> {
     if succeeds and io.holds((old input).name, contents) {
       result.entries.size == lines_of(contents).size and every index, line in lines_of(contents) {
-        if has_header and has_titles_at(lines_of(contents), index, naming) {
+        if layout.has_header and has_titles_at(lines_of(contents), index, layout.naming) {
           result.entries[index] is :passed_over
         } else {
-          identical(result.entries[index], rig_log.parse_line(line, format, naming))
+          identical(result.entries[index], rig_log.parse_line(line, layout))
         }
       }
     }
@@ -114,7 +107,7 @@ pub fn audit_log(
   claim every contents: List<u8> {
     if succeeds and io.holds((old input).name, contents) {
       every index, line in lines_of(contents) {
-        if rig_log.parse_line(line, format, naming) returns entry {
+        if rig_log.parse_line(line, layout) returns entry {
           if entry is :roll(_, _) { identical(result.entries[index], entry) }
         }
       }
@@ -124,7 +117,7 @@ pub fn audit_log(
   // The row where the titles should be never counts as a roll. Unless it's listed as malformed,
   // it's kept under its line number.
   claim every contents: List<u8> {
-    if succeeds and has_header and io.holds((old input).name, contents) {
+    if succeeds and layout.has_header and io.holds((old input).name, contents) {
       every index, entry in result.entries {
         if is_first_row(lines_of(contents), index) {
           entry is not :roll(_, _)
@@ -137,17 +130,17 @@ pub fn audit_log(
   // What's kept is the row that was taken for titles.
   claim every contents: List<u8> {
     if succeeds and io.holds((old input).name, contents) and result.titles is some(titles) {
-      has_header and is_titles_of(lines_of(contents), titles, naming)
+      layout.has_header and is_titles_of(lines_of(contents), titles, layout.naming)
     }
   }
 
   // A log is only refused for a first row that's a roll, and the refusal has that row's number.
   claim every contents: List<u8> {
     if fails AmbiguousFirstRow { line_number } and io.holds((old input).name, contents) {
-      has_header
+      layout.has_header
         and 1 <= line_number <= lines_of(contents).size
         and is_first_row(lines_of(contents), line_number - 1)
-        and rig_log.parse_line(lines_of(contents)[line_number - 1], format, naming) is :roll(_, _)
+        and rig_log.parse_line(lines_of(contents)[line_number - 1], layout) is :roll(_, _)
     }
   }
 
@@ -161,29 +154,29 @@ pub fn audit_log(
   }
 
   // In a named log, the dice's rolls and counts add up to the pooled ones.
-  claim if succeeds and naming == :named {
+  claim if succeeds and layout.naming == :named {
     adds_up(result.by_die, result.roll_count, result.tallies)
   }
 
   _ = input.fill(byte_order_mark.size)
   if input.buffered().starts_with(byte_order_mark) { input.skip(byte_order_mark.size) }
 
-  var audit = Audit(die, tilt_limit), awaits_titles = has_header
+  var audit = Audit(die, tilt_limit), awaits_titles = layout.has_header
   spec var done: List<List<u8>> = []
   loop {
     invariant input.name == (old input).name and input.end == system.no_limit
     invariant identical(audit.die, die) and audit.tilt_limit == tilt_limit
     invariant audit.entries.size == done.size
-    invariant if naming == :named {
+    invariant if layout.naming == :named {
       every entry in audit.entries { entry is not :roll(_, none) }
     }
 
     invariant every index, line in done {
       line.size <= Size.max_items()
-        and if has_header and has_titles_at(done, index, naming) {
+        and if layout.has_header and has_titles_at(done, index, layout.naming) {
           audit.entries[index] is :passed_over
         } else {
-          identical(audit.entries[index], rig_log.parse_line(line, format, naming))
+          identical(audit.entries[index], rig_log.parse_line(line, layout))
         }
     }
 
@@ -192,15 +185,17 @@ pub fn audit_log(
     }
 
     invariant every index, entry in audit.entries {
-      if has_header and is_first_row(done, index) {
+      if layout.has_header and is_first_row(done, index) {
         entry is not :roll(_, _)
           and (entry is :malformed(_) or audit.titles?.line_number == index + 1)
       }
     }
 
-    invariant if audit.titles is some(titles) { has_header and is_titles_of(done, titles, naming) }
+    invariant if audit.titles is some(titles) {
+      layout.has_header and is_titles_of(done, titles, layout.naming)
+    }
 
-    invariant awaits_titles == (has_header and every line in done { not is_row(line) })
+    invariant awaits_titles == (layout.has_header and every line in done { not is_row(line) })
 
     invariant every contents: List<u8> {
       if io.holds(input.name, contents) {
@@ -212,11 +207,11 @@ pub fn audit_log(
     size = buffer_line(edit input)
     if size == 0 { return audit }
     line = without_ending(input.buffered()[..size])
-    entry = rig_log.parse_line(line, format, naming)
+    entry = rig_log.parse_line(line, layout)
     if awaits_titles and rig_log.kind_of(line).is_row {
       awaits_titles = false
       if entry is :roll(_, _) { fail AmbiguousFirstRow { line_number: audit.line_count + 1 } }
-      if rig_log.kind_of(line) == :filled and column_titles.is_titles(line, naming) {
+      if rig_log.kind_of(line) == :filled and column_titles.is_titles(line, layout.naming) {
         audit.record_titles(line)
       } else {
         audit.record(entry)

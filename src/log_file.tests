@@ -1,13 +1,12 @@
 import system { FakeStdin }
 import ./samples { Shape }
 
-const zyx = Format.euler(:zyx, :moving, :degrees)
-
 // What an audit found, with each listed line given by its number.
 data Findings { counts: List<Int>, tilted: List<Int> = [], malformed: List<Int> = [] }
 
 fn audit_stdin(has_header: Bool = false) -> Findings {
-  audit = audit_log(io.stdin(), zyx, :unnamed, has_header, Shape.d6.die(), 5)
+  layout = Layout { format: :euler(:zyx, :moving, :degrees), naming: :unnamed, has_header }
+  audit = audit_log(io.stdin(), layout, Shape.d6.die(), 5)
   Findings {
     counts: audit.tallies.values().map(tally => tally.count),
     tilted: audit.tilted.map(roll => roll.line_number),

@@ -1,4 +1,8 @@
-// die-audit DIE LOG --tilt-limit DEGREES (--quaternion ORDER | --euler ORDER) [--header] [--by-die]
+// The command line, and the run from it to an exit code.
+//
+// die-audit DIE LOG --tilt-limit DEGREES
+//   (--quaternion ORDER | --euler ORDER [--fixed-axes] [--radians])
+//   [--header] [--by-die [--alpha CHANCE]]
 import cli
 import io
 import extra/space
@@ -69,23 +73,25 @@ fn Options.log_format(self) -> rig_log.Format {
   }
 }
 
-// The alpha that each die is judged by, or none if the dice are only pooled.
-fn Options.batch_alpha(self) -> Alpha? {
-  claim fails == (@alpha is not none and not @by_die)
-  claim if succeeds {
-    if @by_die { result == (@alpha else 0.05) } else { result is none }
-  }
+fn Options.log_layout(self) -> rig_log.Layout {
+  naming: rig_log.Naming = if @by_die { :named } else { :unnamed }
+  rig_log.Layout { format: @log_format(), naming, has_header: @header }
+}
 
-  if @by_die { return @alpha else default_alpha }
-  if @alpha is not none {
+// The alpha that each die is judged by, if the log has names.
+fn Options.batch_alpha(self) -> Alpha {
+  claim fails == (@alpha is not none and not @by_die)
+  claim if succeeds { result == (@alpha else 0.05) }
+
+  if @alpha is not none and not @by_die {
     fail cli.invalid("die-audit", "--alpha only goes with --by-die")
   }
 
-  none
+  @alpha else default_alpha
 }
 
 fn main() -> u8 {
-  // The die, the log, its format and the limit are those on the command line.
+  // The die, the log, its layout and the limit are those on the command line.
   claim before dice.parse(definition) {
     any cli.read<Options>(_) returned options {
       any io.read_text(path) returned text {
@@ -98,33 +104,36 @@ fn main() -> u8 {
     any cli.read<Options>(_) returned options { identical(path, options.log.path()) }
   }
 
-  claim before log_file.audit_log(input, format, naming, has_header, die, tilt_limit) {
+  claim before log_file.audit_log(input, layout, die, tilt_limit) {
     is_opened = any io.reader_or_stdin(_) returned opened { opened.name == input.name }
     is_parsed = any dice.parse(_) returned parsed { identical(parsed, die) }
     is_opened and is_parsed and any cli.read<Options>(_) returned options {
       options.tilt_limit == tilt_limit
-        and (naming == :named) == options.by_die
-        and has_header == options.header
-        and options.log_format() returns named
-        and named == format
+        and (layout.naming == :named) == options.by_die
+        and layout.has_header == options.header
+        and options.log_format() returns format
+        and layout.format == format
     }
   }
 
   // What's printed is the report of that audit, and only once the whole log has been read.
-  claim before report.print(printed, _) {
+  claim before report.print(printed, _, _) {
     not report.print called and last log_file.audit_log returned audit and identical(printed, audit)
   }
 
-  claim before report.print(_, alpha) {
+  // The report is of a batch exactly when --by-die was given, and it's passed the given alpha.
+  claim before report.print(_, naming, alpha) {
     any cli.read<Options>(_) returned options {
-      options.batch_alpha() returns given and given == alpha
+      (naming == :named) == options.by_die
+        and options.batch_alpha() returns given
+        and given == alpha
     }
   }
 
   claim never uses Stdout except [report.print, cli.read, cli.report]
 
   // The exit code says whether the report is whole, and whether it lists malformed lines.
-  claim every report.print(audit, _) returned _ {
+  claim every report.print(audit, _, _) returned _ {
     result == if audit.malformed.is_empty() { 0 } else { 1 }
   }
 
@@ -142,19 +151,16 @@ fn main() -> u8 {
     or log_file.audit_log failed _
 
   options = cli.read<Options>("die-audit") catch e { return cli.report(e) }
-  format = options.log_format() catch e { return cli.report(e) }
+  layout = options.log_layout() catch e { return cli.report(e) }
   alpha = options.batch_alpha() catch e { return cli.report(e) }
-  naming: rig_log.Naming = if options.by_die { :named } else { :unnamed }
   definition = io.read_text(options.die.path()) catch e { return io.report(2, "die-audit: {e}") }
   die = dice.parse(definition) catch e { return io.report(2, "die-audit: {options.die}: {e}") }
   input = io.reader_or_stdin(options.log.path()) catch e { return io.report(2, "die-audit: {e}") }
-  audit = log_file.audit_log(
-    input, format, naming, options.header, die, options.tilt_limit,
-  ) catch e {
+  audit = log_file.audit_log(input, layout, die, options.tilt_limit) catch e {
     return io.report(2, "die-audit: {e}")
   }
 
-  report.print(audit, alpha) catch e {
+  report.print(audit, layout.naming, alpha) catch e {
     return io.report(3, "die-audit: the report is incomplete: {e}")
   }
 

@@ -8,6 +8,7 @@ import ./dice { Face }
 import ./fairness
 import ./geometry { Angle, Degrees }
 import ./holm { Alpha }
+import ./rig_log { Naming }
 
 // Near the bottom of a float's range a p-value loses its digits, and then becomes 0.
 const smallest_printed_p_value = 1e-300
@@ -217,14 +218,14 @@ fn print_text(text: Str) {
   io.with_stdout(add => add(text))
 }
 
-// Prints the report in pieces, since its lists can be as long as the log. It only judges each
-// die if it's given an alpha.
-pub fn print(audit: Audit, batch_alpha: Alpha?) {
+// Prints the report in pieces, since its lists can be as long as the log. If the log has names,
+// each die is judged at `alpha`.
+pub fn print(audit: Audit, naming: Naming, alpha: Alpha) {
   // Each listed roll and malformed line is printed once and in order, then any titles, and nothing
   // else is.
   spec stated_limit = degrees_text(audit.tilt_limit)
   spec body = summary(audit)
-    + (if batch_alpha is some(alpha) { batch_text(audit, alpha) } else { "" })
+    + (if naming == :named { batch_text(audit, alpha) } else { "" })
     + "Too tilted to call (above {stated_limit} degrees): {audit.tilted.size}\n"
     + audit.tilted.flat_map(roll => tilted_row(roll, audit.tilt_limit).bytes)
     + "Malformed lines: {audit.malformed.size}\n"
@@ -232,7 +233,7 @@ pub fn print(audit: Audit, batch_alpha: Alpha?) {
   claim if succeeds { io.printed() == body + titles_text(audit.titles) }
 
   print_text(summary(audit))
-  if batch_alpha is some(alpha) { print_text(batch_text(audit, alpha)) }
+  if naming == :named { print_text(batch_text(audit, alpha)) }
   limit = degrees_text(audit.tilt_limit)
   print_text("Too tilted to call (above {limit} degrees): {audit.tilted.size}\n")
   print_tilted(audit.tilted, audit.tilt_limit)

@@ -16,8 +16,8 @@ fn d4_audit(counts: [Int]) -> Audit {
   audit
 }
 
-fn report_of(audit: Audit, batch_alpha: Alpha? = none) -> Text {
-  print(audit, batch_alpha)
+fn report_of(audit: Audit, naming: Naming, alpha: Alpha = 0.05) -> Text {
+  print(audit, naming, alpha)
   Stdout.out.utf8_lossy()
 }
 
@@ -26,7 +26,7 @@ test "a report has the counts, the test and both lists" {
   audit.record(:roll(samples.showing(audit.die, 1, 0.0, 31.41592), none))
   audit.record(:malformed(:not_a_number(2)))
   audit.record(:malformed(:not_unit_length))
-  expect report_of(audit) == """
+  expect report_of(audit, :unnamed) == """
     Rolls: 21
     Called: 20
 
@@ -50,7 +50,7 @@ test "a report has the counts, the test and both lists" {
 }
 
 test "a small batch gets a warning, and an empty one gets no test" {
-  expect report_of(d4_audit([5, 5, 5, 4])).contains("With fewer than 20 called rolls")
+  expect report_of(d4_audit([5, 5, 5, 4]), :unnamed).contains("With fewer than 20 called rolls")
   expect fairness_text(d4_audit([])) == "No rolls were called, so there's nothing to test.\n"
 }
 
@@ -66,7 +66,7 @@ test "a batch's report has a column for each face, in order and under its number
     }
   }
 
-  expect report_of(audit, 0.10) == summary(audit) + """
+  expect report_of(audit, :named, 0.10) == summary(audit) + """
       Die  Rolls  Called  10    -1  10  0  Chi-square       p-value   Verdict
         Z      1       0   0     0   0  0           -             -  untested
     stuck   1000    1000   0  1000   0  0    3000.000  below 1e-300      fail

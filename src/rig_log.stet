@@ -30,6 +30,9 @@ pub table Naming | name_fields: Size {
   named          | 1
 }
 
+// How a log is written. If it has a header, its first row is meant to be column titles.
+pub data Layout { format: Format, naming: Naming, has_header: Bool }
+
 // Why a line is malformed. Fields are counted from 1.
 pub type Problem =
   | zero_byte
@@ -163,10 +166,10 @@ table reversed(order: space.EulerOrder) -> space.EulerOrder {
   :xyx or :xzx or :yxy or :yzy or :zxz or :zyz => order
 }
 
-fn parse_roll(line: [u8], format: Format, naming: Naming) -> Entry {
-  match format {
-    :quaternion(order) => parse_quaternion(line, naming, order)
-    :euler(order, axes, unit) => parse_euler(line, naming, order, axes, unit)
+fn parse_roll(line: [u8], layout: Layout) -> Entry {
+  match layout.format {
+    :quaternion(order) => parse_quaternion(line, layout.naming, order)
+    :euler(order, axes, unit) => parse_euler(line, layout.naming, order, axes, unit)
   }
 }
 
@@ -219,7 +222,10 @@ spec fn length_of(line: [u8], naming: Naming) -> F64 {
   (a * a + b * b + c * c + d * d).sqrt()
 }
 
-pub fn parse_line(line: [u8], format: Format, naming: Naming) -> Entry {
+pub fn parse_line(line: [u8], layout: Layout) -> Entry {
+  spec format = layout.format
+  spec naming = layout.naming
+
   // A zero byte is reported, whatever else the line is.
   claim (result is :malformed(:zero_byte)) == line.has(0)
 
@@ -274,6 +280,6 @@ pub fn parse_line(line: [u8], format: Format, naming: Naming) -> Entry {
   match kind_of(line) {
     :unused => :passed_over
     :zeroed => :malformed(:zero_byte)
-    :filled | :empty_cells => parse_roll(line, format, naming) catch problem { :malformed(problem) }
+    :filled | :empty_cells => parse_roll(line, layout) catch problem { :malformed(problem) }
   }
 }
