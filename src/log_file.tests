@@ -6,7 +6,7 @@ data Findings { counts: List<Int>, tilted: List<Int> = [], malformed: List<Int> 
 
 fn audit_stdin(has_header: Bool = false) -> Findings {
   layout = Layout { format: :euler(:zyx, :moving, :degrees), naming: :unnamed, has_header }
-  audit = audit_log(io.stdin(), layout, Shape.d6.die(), 5)
+  audit = audit_log(io.stdin(), layout, Shape.d6.die(), 5).audit
   Findings {
     counts: audit.tallies.values().map(tally => tally.count),
     tilted: audit.tilted.map(roll => roll.line_number),

@@ -118,7 +118,9 @@ fn main() -> u8 {
 
   // What's printed is the report of that audit, and only once the whole log has been read.
   claim before report.print(printed, _, _) {
-    not report.print called and last log_file.audit_log returned audit and identical(printed, audit)
+    not report.print called
+      and last log_file.audit_log returned log
+      and identical(printed, log.audit)
   }
 
   // The report is of a batch exactly when --by-die was given, and it's passed the given alpha.
@@ -156,14 +158,14 @@ fn main() -> u8 {
   definition = io.read_text(options.die.path()) catch e { return io.report(2, "die-audit: {e}") }
   die = dice.parse(definition) catch e { return io.report(2, "die-audit: {options.die}: {e}") }
   input = io.reader_or_stdin(options.log.path()) catch e { return io.report(2, "die-audit: {e}") }
-  audit = log_file.audit_log(input, layout, die, options.tilt_limit) catch e {
+  log = log_file.audit_log(input, layout, die, options.tilt_limit) catch e {
     return io.report(2, "die-audit: {e}")
   }
 
-  report.print(audit, layout.naming, alpha) catch e {
+  report.print(log.audit, layout.naming, alpha) catch e {
     return io.report(3, "die-audit: the report is incomplete: {e}")
   }
 
-  first = audit.malformed.first() else return 0
+  first = log.audit.malformed.first() else return 0
   io.report(1, "die-audit: the report lists malformed lines, starting at line {first.line_number}")
 }
