@@ -4,7 +4,7 @@ import ./column_titles
 import ./comments
 import ./dice { Die }
 import ./geometry { Angle }
-import ./rig_log { Layout, Naming }
+import ./rig_log { Entry, Layout, Naming }
 
 // A log's lines so far, and the audit of them.
 pub type AuditedLog {
@@ -112,21 +112,21 @@ pub fn AuditedLog.add_line(edit self, line: [u8]) {
   claim @has_setup(old @layout, old @audit.die, old @audit.tilt_limit)
   claim if succeeds { @lines == old @lines + [line] }
 
+  entry = rig_log.parse_line(line, @layout)
   if @awaits_titles and rig_log.kind_of(line).is_row {
-    record_first_row(edit @audit, line, @layout)
+    record_first_row(edit @audit, line, entry, @layout.naming)
     @awaits_titles = false
   } else {
-    @audit.record(rig_log.parse_line(line, @layout))
+    @audit.record(entry)
   }
 
   @lines = proof_only(@lines + [line])
 }
 
 // Records the row that's where the titles should be. Unless it's titles, it's malformed or refused.
-fn record_first_row(edit audit: Audit, row: [u8], layout: Layout) {
-  entry = rig_log.parse_line(row, layout)
+fn record_first_row(edit audit: Audit, row: [u8], entry: Entry, naming: Naming) {
   if entry is :roll(_, _) { fail AmbiguousFirstRow { line_number: audit.line_count + 1 } }
-  if rig_log.kind_of(row) == :filled and column_titles.is_titles(row, layout.naming) {
+  if rig_log.kind_of(row) == :filled and column_titles.is_titles(row, naming) {
     audit.record_titles(row)
   } else {
     audit.record(entry)

@@ -65,7 +65,8 @@ pub table LineKind | is_row: Bool {
   filled           | true
 }
 
-pub fn kind_of(line: [u8]) -> LineKind {
+// This is inline, since it runs for every line and is most of the work on a comment.
+pub inline fn kind_of(line: [u8]) -> LineKind {
   // A crash that zeroes line endings joins rolls onto the line before them, even if it's a comment.
   if line.has(0) { return :zeroed }
   if not comments.is_blank_or_comment(line) { return :filled }
