@@ -1,101 +1,10 @@
 // These tests run the real main on a simulated machine.
 import server/scenarios { CommandResult, run_command }
+import ./end_to_end/helpers { by_die, example_log, pooled, refusal, tilt_warning, with_tool }
 import ./samples { Shape }
 
 const readme: [u8] = embed "../README.md"
-const example_log: [u8] = embed "../examples/d6.log"
 const example_batch: [u8] = embed "../examples/batch.log"
-
-fn with_tool(scene: fn()) {
-  scenarios.run(main, autostart: false, () => {
-    scenarios.write_file("d6.die", Shape.d6.definition())
-    scene()
-  })
-}
-
-fn refusal(message: Str) -> CommandResult {
-  CommandResult { exit_code: 2, stderr: "die-audit: {message}\n" }
-}
-
-test "a log with every kind of line" with scenarios {
-  with_tool(() => {
-    scenarios.write_file(
-      "log",
-      "\u{feff}# batch 7\r\n1,0,0,0\r\n\r\n0 1 0 0\n0.7 0.7\n0.966 0.259 0 0\n0.5 0.5 0.5 0.5",
-    )
-    expect run_command("d6.die log --tilt-limit 5 --quaternion wxyz") == CommandResult {
-      exit_code: 1,
-      stderr: "die-audit: the report lists malformed lines, starting at line 5\n",
-      stdout: """
-        Rolls: 4
-        Called: 3
-
-        Face  Count
-           1      1
-           2      0
-           3      1
-           4      0
-           5      0
-           6      1
-
-        Chi-square: 3.000
-        Degrees of freedom: 5
-        p-value: 0.7
-        With fewer than 30 called rolls, this p-value is only rough.
-        Warning: 1 of 4 rolls were too tilted. Check the definition, the format and that +z is up.
-
-        Too tilted to call (above 5 degrees): 1
-          line 6: 30.018 degrees from face 1
-        Malformed lines: 1
-          line 5: expected 4 fields, but found 2
-
-        """,
-    }
-  })
-}
-
-test "a tab-separated row of empty cells is listed" with scenarios {
-  with_tool(() => {
-    summary = """
-      Rolls: 2
-      Called: 2
-
-      Face  Count
-         1      1
-         2      0
-         3      0
-         4      0
-         5      0
-         6      1
-
-      Chi-square: 4.000
-      Degrees of freedom: 5
-      p-value: 0.5494
-      With fewer than 30 called rolls, this p-value is only rough.
-
-      Too tilted to call (above 5 degrees): 0
-
-      """
-    stderr = "die-audit: the report lists malformed lines, starting at line 2\n"
-
-    angles = "0\t0\t0\n\t\t\n\n   \n\t# paused\n0\t\t0\t180\n"
-    expect run_command("d6.die - --tilt-limit 5 --euler zyx", input: angles) == CommandResult {
-      exit_code: 1,
-      stderr,
-      stdout: summary + "Malformed lines: 1\n  line 2: expected 3 fields, but found 0\n",
-    }
-
-    parts = "1\t0\t0\t0\r\n\t\t\t\r\n\r\n \t \r\n0\t1\t0\t0"
-    expect run_command("d6.die - --tilt-limit 5 --quaternion wxyz", input: parts) == CommandResult {
-      exit_code: 1,
-      stderr,
-      stdout: summary
-        + "Malformed lines: 2\n"
-        + "  line 2: expected 4 fields, but found 0\n"
-        + "  line 4: expected 4 fields, but found 0\n",
-    }
-  })
-}
 
 test "the example prints what README.md shows" with scenarios {
   with_tool(() => {
@@ -103,40 +12,6 @@ test "the example prints what README.md shows" with scenarios {
     expect outcome.exit_code == 0
     indented = outcome.stdout.lines().map(line => if line == "" { "\n" } else { "    {line}\n" })
     expect readme.contains("prints\n\n{indented.join("")}\n")
-  })
-}
-
-test "rows follow the definition, whatever the faces' numbers" with scenarios {
-  with_tool(() => {
-    scenarios.write_file(
-      "odd.die",
-      "face 10 0 0 1\nface -1 0 0 -1\nface 10 0 1 0\nface 0 0 -1 0\nread down\n",
-    )
-    log = "0 0 0\n0 0 0\n0 0 180\n0 0 0\n0 0 60\n0 0 -90\n0 0 -90\n0 0 -5.0004\n"
-    expect run_command("odd.die - --tilt-limit 5 --euler zyx", input: log) == CommandResult {
-      stdout: """
-        Rolls: 8
-        Called: 6
-
-        Face  Count
-          10      1
-          -1      3
-          10      2
-           0      0
-
-        Chi-square: 3.333
-        Degrees of freedom: 3
-        p-value: 0.343
-        With fewer than 20 called rolls, this p-value is only rough.
-        Warning: 2 of 8 rolls were too tilted. Check the definition, the format and that +z is up.
-
-        Too tilted to call (above 5 degrees): 2
-          line 5: 30 degrees from face 0
-          line 8: 5.0004 degrees from face -1
-        Malformed lines: 0
-
-        """,
-    }
   })
 }
 
@@ -223,13 +98,6 @@ test "a tied face that's above the limit isn't tallied, but may be named" with s
   })
 }
 
-test "an empty log has no test" with scenarios {
-  with_tool(() => {
-    outcome = run_command("d6.die - --tilt-limit 1 --euler zyx")
-    expect outcome.exit_code == 0 and outcome.stdout.contains("nothing to test")
-  })
-}
-
 test "a wrong command line is refused" with scenarios {
   with_tool(() => {
     expect run_command("d6.die - --euler zyx") == refusal("--tilt-limit is needed (see --help)")
@@ -265,60 +133,6 @@ test "a missing file or a wrong definition gives no report" with scenarios {
   })
 }
 
-const unbalanced =
-  "the faces' directions don't balance, so a face may be missing or point the wrong way"
-
-test "a die with a face left out gives no report" with scenarios {
-  with_tool(() => {
-    scenarios.write_file("five.die", Shape.d6.definition().replace("face 6   0  0 -1\n", ""))
-    for log in [example_log.utf8_lossy(), "0 0 0\n0 0 180\n"] {
-      expect run_command("five.die - --tilt-limit 5 --euler zyx", input: log)
-        == refusal("five.die: {unbalanced}")
-    }
-
-    scenarios.write_file("nineteen.die", Shape.d20.definition().cut_text("face 20").0)
-    expect run_command("nineteen.die - --tilt-limit 5 --quaternion wxyz", input: "1 0 0 0\n")
-      == refusal("nineteen.die: {unbalanced}")
-  })
-}
-
-// The directions add up to a length of 0.483 in the first die, and 0.520 in the second.
-test "a die may be a little off balance, whatever its directions' lengths" with scenarios {
-  with_tool(() => {
-    five =
-      "read up\nface 1 0 0 10\nface 2 1 0 0\nface 3 0 1 0\n\t\t\nface 4 0 -1 0\nface 5 -1 0 0\n"
-    log = "0 0 0\n0 0 90\n"
-    scenarios.write_file("near.die", five + "face 6 0.53 0 -1\n")
-    expect run_command("near.die - --tilt-limit 5 --euler zyx", input: log) == CommandResult {
-      stdout: """
-        Rolls: 2
-        Called: 2
-
-        Face  Count
-           1      1
-           2      0
-           3      1
-           4      0
-           5      0
-           6      0
-
-        Chi-square: 4.000
-        Degrees of freedom: 5
-        p-value: 0.5494
-        With fewer than 30 called rolls, this p-value is only rough.
-
-        Too tilted to call (above 5 degrees): 0
-        Malformed lines: 0
-
-        """,
-    }
-
-    scenarios.write_file("far.die", five + "face 6 0.58 0 -1\n")
-    expect run_command("far.die - --tilt-limit 5 --euler zyx", input: log)
-      == refusal("far.die: {unbalanced}")
-  })
-}
-
 test "a log that opens but can't be read gives no report" with scenarios {
   with_tool(() => {
     scenarios.write_file("logs/monday", "0 0 0\n")
@@ -346,8 +160,6 @@ fn interleaved(poses: [Text], dice: [(Text, List<Int>)]) -> List<Text> {
 
   turns.sorted_by(turn => turn.0).map(turn => turn.1)
 }
-
-const by_die = "d6.die - --tilt-limit 5 --euler zyx --by-die"
 
 test "a bad die is found in a batch that passes when it's pooled" with scenarios {
   with_tool(() => {
@@ -901,8 +713,6 @@ test "--header is in the help, and doesn't apply to the definition" with scenari
   })
 }
 
-const pooled = "d6.die - --tilt-limit 5 --euler zyx"
-
 // The report of a 1 and a 6, as far as its list of malformed lines.
 const one_and_six = """
   Rolls: 2
@@ -925,21 +735,6 @@ const one_and_six = """
 
   """
 
-test "a line with a zero byte is listed, even if it's a comment" with scenarios {
-  with_tool(() => {
-    log = "# rig\0\0\0\0 0 90\n0 0 0\n# sound note\n\0\0\n0 0 1\080\n0 0 180\n"
-    expect run_command(pooled, input: log) == CommandResult {
-      exit_code: 1,
-      stderr: "die-audit: the report lists malformed lines, starting at line 1\n",
-      stdout: one_and_six
-        + "Malformed lines: 3\n"
-        + "  line 1: has a zero byte\n"
-        + "  line 4: has a zero byte\n"
-        + "  line 5: has a zero byte\n",
-    }
-  })
-}
-
 test "titles with a zero byte are listed" with scenarios {
   with_tool(() => {
     log = "# rig 2\nyaw,pi\0\0\0\0,0,90\n0,0,0\n0,0,180\n"
@@ -957,15 +752,6 @@ test "a comment with a zero byte takes the first row's place" with scenarios {
     outcome = run_command("{pooled} --header", input: log)
     expect outcome.stdout.contains("  line 1: has a zero byte\n")
     expect outcome == run_command(pooled, input: log)
-  })
-}
-
-test "zeros that run from the example's comment into its rolls are listed" with scenarios {
-  with_tool(() => {
-    log = concat([example_log[..20], List.filled(512, u8(0)), example_log[532..]])
-    outcome = run_command(pooled, input: log)
-    expect outcome.exit_code == 1 and outcome.stdout.starts_with("Rolls: 36\n")
-    expect outcome.stdout.ends_with("Malformed lines: 1\n  line 1: has a zero byte\n")
   })
 }
 
@@ -1068,10 +854,6 @@ test "with --header, any first row is named by its line number" (first: Cell, re
       else => expect outcome == roll_in_place_of_titles(2)
     }
   })
-}
-
-fn tilt_warning(share: Str) -> Text {
-  "Warning: {share} rolls were too tilted. Check the definition, the format and that +z is up.\n"
 }
 
 test "a definition that leaves out two opposite faces gets a warning" with scenarios {
