@@ -10,6 +10,14 @@ pub const pooled = "d6.die - --tilt-limit 5 --euler zyx"
 pub const by_die = "d6.die - --tilt-limit 5 --euler zyx --by-die"
 pub const quaternions = "d6.die - --tilt-limit 5 --quaternion wxyz"
 
+// Each format, with a roll in it.
+pub const rolls_by_format: List<(Text, Text)> = [
+  ("--quaternion wxyz", "1,0,0,0"),
+  ("--quaternion xyzw --by-die", "A 1 0 0 0"),
+  ("--euler zyx", "0 0 20"),
+  ("--euler xyz --fixed-axes --radians --by-die", "7\t0\t0\t0"),
+]
+
 pub fn with_tool(scene: fn()) {
   scenarios.run(main.main, autostart: false, () => {
     scenarios.write_file("d6.die", Shape.d6.definition())
