@@ -1,7 +1,7 @@
 // The command line, and files that can't be used. The rest of the tests that run the whole command
 // are in end_to_end/, with a file for each topic.
 import server/scenarios { run_command }
-import ./end_to_end/helpers { by_die, pooled, quaternions, refusal, with_tool }
+import ./end_to_end/helpers { Report, by_die, pooled, quaternions, refusal, with_tool }
 import ./samples { Shape }
 
 test "the options decide what a line means" with scenarios {
@@ -19,6 +19,21 @@ test "the options decide what a line means" with scenarios {
       expect outcome.exit_code == 0 and outcome.stderr == ""
       expect outcome.stdout.contains("\n   {face}      1\n")
     }
+  })
+}
+
+test "an order that repeats an axis may be about fixed axes, in radians" with scenarios {
+  with_tool(() => {
+    log = "1.5708 1.5708 0\n0 1.5708 1.5708\n-1.5708 1.5708 2\n0 3.1416 0\n6.2832 0.2 1\n"
+    command = "d6.die - --tilt-limit 5 --euler zxz --fixed-axes --radians"
+    expect run_command(command, input: log)
+      == Report {
+        counts: [0, 1, 1, 0, 1, 1],
+        chi_square: "2.000",
+        p_value: "0.8491",
+        warning: "1 of 5",
+        tilted: ["line 5: 11.459 degrees from face 1"],
+      }.outcome()
   })
 }
 

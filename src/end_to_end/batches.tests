@@ -173,6 +173,50 @@ test "a batch may be logged as quaternions, with names that look like numbers" w
   })
 }
 
+test "faces with the same number each have a column" with scenarios {
+  with_tool(() => {
+    scenarios.write_file(
+      "odd.die",
+      "face 10 0 0 1\nface -1 0 0 -1\nface 10 0 1 0\nface 00 0 -1 0\nread down\n",
+    )
+    log = "A 0 0 0\n".repeat(5) + "A 0 0 180\n".repeat(5) + "A 0 0 -90\n".repeat(10) + "B 0 0 60\n"
+    expect run_command("odd.die - --tilt-limit 5 --euler zyx --by-die", input: log)
+      == Report {
+        faces: [10, -1, 10, 0],
+        counts: [5, 5, 10, 0],
+        chi_square: "10.000",
+        p_value: "0.01857",
+        batch: """
+          Die  Rolls  Called  10  -1  10  0  Chi-square  p-value   Verdict
+            A     20      20   5   5  10  0      10.000  0.01857      fail
+            B      1       0   0   0   0  0           -        -  untested
+
+          Failed dice (alpha 0.05): 1 of 1 tested, 1 untested
+            A: face 10 has 10 of 20 called rolls
+          """,
+        tilted: ["line 21: 30 degrees from face 0 of die B"],
+      }.outcome()
+  })
+}
+
+test "a die that's stuck on one face has a p-value that's too small to print" with scenarios {
+  with_tool(() => {
+    expect run_command(by_die, input: "S 0 0 180\n".repeat(300))
+      == Report {
+        counts: [0, 0, 0, 0, 0, 300],
+        chi_square: "1500.000",
+        p_value: "below 1e-300",
+        batch: """
+          Die  Rolls  Called  1  2  3  4  5    6  Chi-square       p-value  Verdict
+            S    300     300  0  0  0  0  0  300    1500.000  below 1e-300     fail
+
+          Failed dice (alpha 0.05): 1 of 1 tested
+            S: face 6 has 300 of 300 called rolls
+          """,
+      }.outcome()
+  })
+}
+
 test "a malformed line belongs to no die" with scenarios {
   with_tool(() => {
     log = "die,yaw,pitch,roll\na, 0, 0, 0\nA 0 0 180\n0 0 0\n,0,0,0\n#12 0 0 0\nA.1 0 0 nan\n"

@@ -25,6 +25,14 @@ test "rows follow the definition, whatever the faces' numbers" with scenarios {
   })
 }
 
+test "a face that points the same way as another is refused by its line number" with scenarios {
+  with_tool(() => {
+    scenarios.write_file("seven.die", "{Shape.d6.definition()}face 7 0 0 2\n")
+    expect run_command("seven.die - --tilt-limit 5 --euler zyx", input: "0 0 0\n")
+      == refusal("seven.die: line 9: an earlier face points the same way")
+  })
+}
+
 test "a die with a face left out gives no report" with scenarios {
   with_tool(() => {
     scenarios.write_file("five.die", Shape.d6.definition().replace("face 6   0  0 -1\n", ""))

@@ -1,7 +1,8 @@
 // What --header does with a first row that's a roll, or is damaged.
 import server/scenarios { CommandResult, run_command }
+import ../samples { Shape }
 import ./helpers {
-  Report, by_die, one_and_six, pooled, quaternions, refusal, rolls_by_format, with_tool,
+  Report, by_die, no_rolls, one_and_six, pooled, quaternions, refusal, rolls_by_format, with_tool,
 }
 
 fn roll_in_place_of_titles(line_number: Int) -> CommandResult {
@@ -70,6 +71,29 @@ test "a comment with a zero byte takes the first row's place" with scenarios {
     outcome = run_command("{pooled} --header", input: log)
     expect outcome.stdout.contains("  line 1: has a zero byte\n")
     expect outcome == run_command(pooled, input: log)
+  })
+}
+
+test "a row of empty cells isn't the first row, and a definition's comment may have zeros"
+    with scenarios {
+  with_tool(() => {
+    scenarios.write_file("d6.die", "# cube\0\0\n{Shape.d6.definition()}")
+    log = "\t\t\nAngle 1\tAngle 2\tAngle 3\n0\t0\t90\n"
+    expect run_command("{pooled} --header", input: log)
+      == Report {
+        counts: [0, 0, 1, 0, 0, 0],
+        chi_square: "5.000",
+        p_value: "0.4159",
+        malformed: ["line 1: expected 3 fields, but found 0"],
+        titles: (2, "Angle 1 Angle 2 Angle 3"),
+      }.outcome()
+  })
+}
+
+test "a log whose lines end in CR alone is one malformed line, even after titles" with scenarios {
+  with_tool(() => {
+    expect run_command("{pooled} --header", input: "yaw,pitch,roll\r0,0,0\r0,0,90\r")
+      == Report { ..no_rolls, malformed: ["line 1: expected 3 fields, but found 7"] }.outcome()
   })
 }
 

@@ -1,6 +1,8 @@
 // Which of a log's lines are rolls, which are passed over and which are malformed.
 import server/scenarios { CommandResult, run_command }
-import ./helpers { Report, example_log, one_and_six, pooled, quaternions, with_tool }
+import ./helpers {
+  Report, example_log, one_and_six, one_three_and_six, pooled, quaternions, with_tool,
+}
 
 // This report is written out in full, to show the layout that `Report` stands for elsewhere.
 test "a log with every kind of line" with scenarios {
@@ -60,6 +62,21 @@ test "a tab-separated row of empty cells is listed" with scenarios {
         malformed: [
           "line 2: expected 4 fields, but found 0",
           "line 4: expected 4 fields, but found 0",
+        ],
+      }.outcome()
+  })
+}
+
+test "a quaternion is a roll if its length is from 0.98 to 1.02" with scenarios {
+  with_tool(() => {
+    log = "0.98 0 0 0\n0 1.02 0 0\n0.979 0 0 0\n0 1.021 0 0\n-0.7 -0.7 0 0\n"
+    expect run_command("d6.die - --tilt-limit 0 --quaternion wxyz", input: log)
+      == Report {
+        ..one_three_and_six,
+        limit: "0",
+        malformed: [
+          "line 3: the quaternion's length isn't within 0.02 of 1",
+          "line 4: the quaternion's length isn't within 0.02 of 1",
         ],
       }.outcome()
   })

@@ -1,6 +1,24 @@
-// Rolls that are tied between two faces, and the warning when many are too tilted.
+// Rolls that are near the limit or tied between two faces, and the warning when many are tilted.
 import server/scenarios { run_command }
 import ./helpers { Report, example_log, just_one, one_and_three, pooled, tilt_warning, with_tool }
+
+test "the last limit that's given counts, and no listed tilt is rounded down to it" with scenarios {
+  with_tool(() => {
+    log = "0 0 7.3\n0 0 7.300000001\n0 0 97.3004\n0 0 187.3006\n"
+    command = "d6.die - --tilt-limit 45 --tilt-limit 7.30 --euler zyx"
+    expect run_command(command, input: log)
+      == Report {
+        ..just_one,
+        warning: "3 of 4",
+        limit: "7.3",
+        tilted: [
+          "line 2: 7.300000001 degrees from face 1",
+          "line 3: 7.3004 degrees from face 3",
+          "line 4: 7.301 degrees from face 6",
+        ],
+      }.outcome()
+  })
+}
 
 // Each of these leans along the edge between the 1 and the 4, and they differ only in yaw.
 test "turning a die on the table doesn't change which of two tied faces is tallied" with scenarios {
