@@ -1,20 +1,7 @@
 import system { FakeStdout }
-import ./samples { Shape }
+import ./samples { Shape, d4_audit }
 
 with Stdout = FakeStdout.new()
-
-// An audit of a d4, with this many flat rolls of each face.
-fn d4_audit(counts: [Int]) -> Audit {
-  die = Shape.d4.die()
-  var audit = Audit(die, 2.5)
-  for face_index, count in counts {
-    for _ in 0..count {
-      audit.record(:roll(samples.showing(die, face_index, 0.0, 0.0), none))
-    }
-  }
-
-  audit
-}
 
 fn report_of(audit: Audit, naming: Naming, alpha: Alpha = 0.05) -> Text {
   print(audit, naming, alpha)
@@ -58,14 +45,9 @@ test "a batch's report has a column for each face, in order and under its number
   die = dice.parse("read up\nface 10 0 0 1\nface -1 0 0 -1\nface 10 0 1 0\nface 0 0 -1 0")
   var audit = Audit(die, 5)
   audit.record(:roll(samples.showing(die, 3, 0.0, 12.5), "Z"))
-  for (name, counts) in [("stuck", [0, 1000, 0, 0]), ("M2", [5, 5, 5, 5]), ("M10", [9, 9, 9, 0])] {
-    for face_index, count in counts {
-      for _ in 0..count {
-        audit.record(:roll(samples.showing(die, face_index, 0.0, 0.0), name))
-      }
-    }
-  }
-
+  samples.add_flat_rolls(edit audit, [0, 1000, 0, 0], "stuck")
+  samples.add_flat_rolls(edit audit, [5, 5, 5, 5], "M2")
+  samples.add_flat_rolls(edit audit, [9, 9, 9, 0], "M10")
   expect report_of(audit, :named, 0.10) == summary(audit) + """
       Die  Rolls  Called  10    -1  10  0  Chi-square       p-value   Verdict
         Z      1       0   0     0   0  0           -             -  untested
@@ -155,10 +137,7 @@ test "a batch's summary accounts for every die in its table" (batch_counts: List
   var audit = Audit(die, 5)
   for index, counts in batch_counts {
     audit.record(:roll(samples.showing(die, 0, 0.0, 10.0), "D{index}"))
-    for face_index, count in counts {
-      flat = samples.showing(die, face_index, 0.0, 0.0)
-      for _ in 0..count { audit.record(:roll(flat, "D{index}")) }
-    }
+    samples.add_flat_rolls(edit audit, counts.map(count => Int(count)), "D{index}")
   }
 
   text = batch_text(audit, 0.05)

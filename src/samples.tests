@@ -1,6 +1,7 @@
-// Dice and orientations that several modules' tests use.
+// Dice, orientations and audits that several modules' tests use.
 import vectors
 import extra/space
+import ./audit { Audit }
 import ./dice { Die }
 import ./geometry { Orientation }
 
@@ -40,4 +41,19 @@ pub fn showing(die: Die, face_index: Size, spin_degrees: F64, tilt_degrees: F64)
   flat = space.Quat.rotation_between(die.faces[face_index].direction, vertical)
     else panic("both have a length of 1")
   space.Quat.from_euler(:xzx, tilt_degrees.to_radians(), spin_degrees.to_radians(), 0.0).times(flat)
+}
+
+// Records this many flat rolls of each face.
+pub fn add_flat_rolls(edit audit: Audit, counts: [Int], die_name: Text? = none) {
+  for face_index, count in counts {
+    flat = showing(audit.die, face_index, 0.0, 0.0)
+    for _ in 0..count { audit.record(:roll(flat, die_name)) }
+  }
+}
+
+// An audit of a d4, with this many flat rolls of each face.
+pub fn d4_audit(counts: [Int]) -> Audit {
+  var audit = Audit(Shape.d4.die(), 2.5)
+  add_flat_rolls(edit audit, counts)
+  audit
 }
