@@ -1,7 +1,9 @@
-// The guess at whether a log's first row is column titles.
+// The guess at whether a log's first row is column titles, and how that row is shown.
+import unicode
 import ./rig_log { Naming, fields_of, has_numbers }
 
 const max_roll_fields = 5  // A name and a quaternion.
+const max_shown_chars = 60
 
 // Whether the field is a number, or what a rig or a spreadsheet writes in place of one.
 fn is_reading(field: [u8]) -> Bool {
@@ -41,4 +43,24 @@ pub fn is_titles(row: [u8], naming: Naming) -> Bool {
   }
 
   has_word
+}
+
+// Turns each control character into a space, and each byte that isn't UTF-8 into a question mark.
+fn printable(row: [u8]) -> Text {
+  var text = "", at = 0
+  while at < row.size {
+    (char, size) = row.decode_char(at) else ('?', 1)
+    text.push_char(if unicode.category(char) == :control { ' ' } else { char })
+    at += size
+  }
+
+  text
+}
+
+// The start of the row, as one line that's safe to print.
+pub fn excerpt(row: [u8]) -> Text {
+  whole = printable(row)
+  trimmed = unicode.trim_where(whole, char => char is ' ' | '\u{feff}')
+  start = trimmed.first_chars(max_shown_chars)
+  if start.size < trimmed.size { "{start}..." } else { start }
 }

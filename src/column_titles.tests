@@ -54,3 +54,26 @@ test "a roll isn't titles, even if it's damaged" {
 test "titles that run on into the rolls aren't just titles" {
   expect not is_titles(each("w,x,y,z1,0,0,0", "w,x,y,z\r1,0,0,0", "w x y z\rx"), each(Naming.all))
 }
+
+test excerpt {
+  "yaw\tpitch\t\troll"               => "yaw pitch  roll"
+  "a\u{1b}[2Jb\u{7f}c\u{85}d\u{9f}e" => "a [2Jb c d e"
+  "\u{feff} \t\u{1}yaw \u{7f}\r"     => "yaw"
+  "\u{a0}φ \u{fffd}"                 => "\u{a0}φ \u{fffd}"
+  ['a', 0xb0, 0xe2, 0x82, 'b', 0xff] => "a???b?"
+  [0xed, 0xa0, 0x80, 0xc0, 0x80]     => "?????"
+  "\u{1}"                            => ""
+}
+
+test "titles are cut after 60 characters, not counting what's left out" {
+  sixty = each("x", "°", "偏", "🎲").repeat(60)
+  margin = each("", "\u{feff}", " \t".repeat(40))
+  expect excerpt("{margin}{sixty}{margin}") == sixty
+  expect excerpt("{margin}{sixty}y{margin}") == "{sixty}..."
+}
+
+test "any titles are shown as a short line with no control characters" (row: List<u8>) {
+  shown = excerpt(row)
+  expect not shown.has_controls() and shown.trim() == shown
+  expect shown.trim_suffix("...").char_count() <= 60
+}

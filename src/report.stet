@@ -4,6 +4,7 @@ import printf
 import unicode
 import ./audit { Audit, MalformedLine, TiltedRoll, Titles }
 import ./batch { JudgedDie }
+import ./column_titles
 import ./dice { Face }
 import ./fairness
 import ./geometry { Angle, Degrees }
@@ -12,8 +13,6 @@ import ./rig_log { Naming }
 
 // Near the bottom of a float's range a p-value loses its digits, and then becomes 0.
 const smallest_printed_p_value = 1e-300
-
-const max_titles_chars = 60
 
 fn p_value_text(p_value: F64) -> Text {
   if p_value < smallest_printed_p_value { return "below {smallest_printed_p_value}" }
@@ -166,25 +165,6 @@ fn malformed_row(line: MalformedLine) -> Text {
   "  line {line.line_number}: {line.problem}\n"
 }
 
-// Turns each control character into a space, and each byte that isn't UTF-8 into a question mark.
-fn printable(row: [u8]) -> Text {
-  var text = "", at = 0
-  while at < row.size {
-    (char, size) = row.decode_char(at) else ('?', 1)
-    text.push_char(if unicode.category(char) == :control { ' ' } else { char })
-    at += size
-  }
-
-  text
-}
-
-fn titles_excerpt(row: [u8]) -> Text {
-  whole = printable(row)
-  trimmed = unicode.trim_where(whole, char => char is ' ' | '\u{feff}')
-  start = trimmed.first_chars(max_titles_chars)
-  if start.size < trimmed.size { "{start}..." } else { start }
-}
-
 fn titles_text(taken: Titles?) -> Text {
   claim if taken is some(titles) {
     result.starts_with("Column titles (line {titles.line_number}): ")
@@ -193,7 +173,7 @@ fn titles_text(taken: Titles?) -> Text {
   }
 
   titles = taken else return ""
-  "Column titles (line {titles.line_number}): {titles_excerpt(titles.row)}\n"
+  "Column titles (line {titles.line_number}): {column_titles.excerpt(titles.row)}\n"
 }
 
 fn print_tilted(rolls: [TiltedRoll], limit: Angle) {

@@ -95,29 +95,6 @@ test degrees_text {
   2.50 => "2.5"
 }
 
-test titles_excerpt {
-  "yaw\tpitch\t\troll"               => "yaw pitch  roll"
-  "a\u{1b}[2Jb\u{7f}c\u{85}d\u{9f}e" => "a [2Jb c d e"
-  "\u{feff} \t\u{1}yaw \u{7f}\r"     => "yaw"
-  "\u{a0}φ \u{fffd}"                 => "\u{a0}φ \u{fffd}"
-  ['a', 0xb0, 0xe2, 0x82, 'b', 0xff] => "a???b?"
-  [0xed, 0xa0, 0x80, 0xc0, 0x80]     => "?????"
-  "\u{1}"                            => ""
-}
-
-test "titles are cut after 60 characters, not counting what's left out" {
-  sixty = each("x", "°", "偏", "🎲").repeat(60)
-  margin = each("", "\u{feff}", " \t".repeat(40))
-  expect titles_excerpt("{margin}{sixty}{margin}") == sixty
-  expect titles_excerpt("{margin}{sixty}y{margin}") == "{sixty}..."
-}
-
-test "any titles are shown as a short line with no control characters" (row: List<u8>) {
-  excerpt = titles_excerpt(row)
-  expect not excerpt.has_controls() and excerpt.trim() == excerpt
-  expect excerpt.trim_suffix("...").char_count() <= 60
-}
-
 test "the warning starts just above a tenth of the rolls" {
   (flat, tilted, is_warned) =
     each((0, 0, false), (9, 1, false), (8, 1, true), (90, 10, false), (89, 10, true), (0, 1, true))
