@@ -1,7 +1,11 @@
 // Pearson's chi-square test against a die whose faces are equally likely.
+import printf
 
 // By the usual rule of thumb, the p-value is unreliable if a face expects fewer rolls than this.
 pub const min_expected_count = 5
+
+// Near the bottom of a float's range a p-value loses its digits, and then becomes 0.
+const smallest_printed_p_value = 1e-300
 
 pub data ChiSquareTest { statistic: F64, degrees_of_freedom: Int, p_value: F64 }
 
@@ -52,4 +56,9 @@ pub fn chi_square_test(counts: [Int]) -> ChiSquareTest? {
     degrees_of_freedom,
     p_value: upper_tail(statistic, degrees_of_freedom),
   }
+}
+
+pub fn p_value_text(p_value: F64) -> Text {
+  if p_value < smallest_printed_p_value { return "below {smallest_printed_p_value}" }
+  printf.format_double(p_value, 'g', 4)
 }

@@ -93,3 +93,11 @@ test "faces that never came up count against the die" {
 }
 
 expect chi_square_test([0, 0, 0, 0]) is none
+
+test p_value_text {
+  1.0         => "1"
+  0.049996    => "0.05"
+  0.00012346  => "0.0001235"
+  1.23456e-20 => "1.235e-20"
+  0.0         => "below 1e-300"
+}

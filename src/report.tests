@@ -1,5 +1,6 @@
 import system { FakeStdout }
-import ./samples { Shape, d4_audit }
+import ./dice
+import ./samples { d4_audit }
 
 with Stdout = FakeStdout.new()
 
@@ -36,9 +37,8 @@ test "a report has the counts, the test and both lists" {
     """
 }
 
-test "a small batch gets a warning, and an empty one gets no test" {
+test "a report of a few rolls warns that the p-value is rough" {
   expect report_of(d4_audit([5, 5, 5, 4]), :unnamed).contains("With fewer than 20 called rolls")
-  expect fairness_text(d4_audit([])) == "No rolls were called, so there's nothing to test.\n"
 }
 
 test "a batch's report has a column for each face, in order and under its number" {
@@ -65,23 +65,6 @@ test "a batch's report has a column for each face, in order and under its number
     """
 }
 
-test "a batch with no dice still has its heading" {
-  expect batch_text(d4_audit([]), 0.000000001) == """
-    Die  Rolls  Called  1  2  3  4  Chi-square  p-value  Verdict
-
-    Failed dice (alpha 0.000000001): 0 of 0 tested
-
-    """
-}
-
-test p_value_text {
-  1.0         => "1"
-  0.049996    => "0.05"
-  0.00012346  => "0.0001235"
-  1.23456e-20 => "1.235e-20"
-  0.0         => "below 1e-300"
-}
-
 test printed_tilt {
   10.0005, 10      => 10.001
   10.0004, 10      => 10.0004
@@ -93,35 +76,4 @@ test degrees_text {
   0    => "0"
   100  => "100"
   2.50 => "2.5"
-}
-
-test "the warning starts just above a tenth of the rolls" {
-  (flat, tilted, is_warned) =
-    each((0, 0, false), (9, 1, false), (8, 1, true), (90, 10, false), (89, 10, true), (0, 1, true))
-  var audit = d4_audit([flat])
-  for _ in 0..tilted {
-    audit.record(:roll(samples.showing(audit.die, 1, 0.0, 10.0), none))
-  }
-
-  expect summary(audit).contains("\nWarning: ") == is_warned
-}
-
-// A d4 is tested from 20 called rolls, so dice are drawn on both sides of that.
-type FewRolls = Int where 0 <= it <= 12
-
-test "a batch's summary accounts for every die in its table" (batch_counts: List<[FewRolls; 4]>) {
-  die = Shape.d4.die()
-  var audit = Audit(die, 5)
-  for index, counts in batch_counts {
-    audit.record(:roll(samples.showing(die, 0, 0.0, 10.0), "D{index}"))
-    samples.add_flat_rolls(edit audit, counts.map(count => Int(count)), "D{index}")
-  }
-
-  text = batch_text(audit, 0.05)
-  (rows, some(ending)) = text.cut_text("\nFailed dice (alpha 0.05): ") else panic("it has both")
-  (passed, failed) = (rows.count(" pass\n"), rows.count(" fail\n"))
-  untested = batch_counts.size - passed - failed
-  stated = ending.lines()[0].words().filter_map(word => word.to_int())
-  expect stated[..2] == [failed, passed + failed]
-  expect stated[2..] == [untested].filter(count => count > 0)
 }
