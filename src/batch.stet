@@ -6,9 +6,8 @@ import ./holm { Alpha }
 pub type Verdict = untested | passed(ChiSquareTest) | failed(ChiSquareTest)
 pub data JudgedDie { name: Text, tally: DieTally, verdict: Verdict }
 
-// Returns none if there are too few called rolls to trust the p-value.
 fn test_of(counts: [Int]) -> ChiSquareTest? {
-  if counts.sum() < fairness.min_expected_count * counts.size { return none }
+  if not fairness.has_enough_rolls(counts) { return none }
   fairness.chi_square_test(counts)
 }
 

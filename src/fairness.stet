@@ -2,12 +2,17 @@
 import printf
 
 // By the usual rule of thumb, the p-value is unreliable if a face expects fewer rolls than this.
-pub const min_expected_count = 5
+const min_expected_count = 5
 
 // Near the bottom of a float's range a p-value loses its digits, and then becomes 0.
 const smallest_printed_p_value = 1e-300
 
 pub data ChiSquareTest { statistic: F64, degrees_of_freedom: Int, p_value: F64 }
+
+pub fn rolls_needed(face_count: Size) -> Int { min_expected_count * face_count }
+
+// Whether there are enough called rolls to trust the p-value.
+pub fn has_enough_rolls(counts: [Int]) -> Bool { counts.sum() >= rolls_needed(counts.size) }
 
 // Returns the chance that a chi-square variable is at least `statistic`.
 //

@@ -40,8 +40,8 @@ fn fairness_text(audit: Audit) -> Text {
   text.add("Degrees of freedom: {outcome.degrees_of_freedom}\n")
   text.add("p-value: {p_value_text(outcome.p_value)}\n")
 
-  needed = fairness.min_expected_count * counts.size
-  if audit.called_count() < needed {
+  if not fairness.has_enough_rolls(counts) {
+    needed = fairness.rolls_needed(counts.size)
     text.add("With fewer than {needed} called rolls, this p-value is only rough.\n")
   }
 
