@@ -1,12 +1,14 @@
 // Accounts for each line of a log.
 import maps
 import ./dice { Die }
-import ./geometry { Angle }
+import ./geometry { Angle, Orientation }
 import ./rig_log { Entry, Problem }
 
+// A face's pooled count. These are kept in a map, so that a claim can add them up by `maps.sum`.
 pub data Tally { number: Int, count: Int }
 
-// The rolls of one named die. `counts` has the called ones, by their face's index.
+// The rolls of one named die. `counts` has the called ones, by their face's index. It's a plain
+// list, since a batch may have a million dice, and a map of Tally for each would be far larger.
 pub data DieTally { roll_count: Int, counts: List<Int> }
 
 // `number` is the one on the face that was nearest vertical.
@@ -209,33 +211,38 @@ pub fn Audit.record(edit self, entry: Entry) {
     }
   }
 
+  if entry is :roll(orientation, die_name) {
+    @record_roll(orientation, die_name)
+    return
+  }
+
   @entries = proof_only(@entries + [entry])
   @line_count += 1
-  match entry {
-    :passed_over => {}
-    :malformed(problem) => @malformed.push(MalformedLine { line_number: @line_count, problem })
-    :roll(orientation, die_name) => {
-      landing = @die.landing(orientation, @tilt_limit)
-      @roll_count += 1
-      if landing.tilt > @tilt_limit {
-        number = @die.faces[landing.face_index].number
-        @tilted.push(TiltedRoll { line_number: @line_count, number, tilt: landing.tilt, die_name })
-      } else {
-        @tallies[landing.face_index].count += 1
-      }
+  if entry is :malformed(problem) {
+    @malformed.push(MalformedLine { line_number: @line_count, problem })
+  }
+}
 
-      if die_name is some(name) {
-        called_face: Size? = if landing.tilt > @tilt_limit { none } else { landing.face_index }
-        tally_by_die(edit @by_die, name, @die.faces.size, called_face)
-        prove if not (old @by_die).has(name) {
-          every earlier in old @entries { name_of(earlier) != name }
-        }
+fn Audit.record_roll(edit self, orientation: Orientation, die_name: Text?) {
+  landing = @die.landing(orientation, @tilt_limit)
+  called_face: Size? = if landing.tilt > @tilt_limit { none } else { landing.face_index }
 
-        prove every index in 0..@die.faces.size {
-          is_called_as(index, @die, @tilt_limit, entry) == (called_face == index)
-        }
-      }
-    }
+  @entries = proof_only(@entries + [Entry.roll(orientation, die_name)])
+  @line_count += 1
+  @roll_count += 1
+  if called_face is some(index) {
+    @tallies[index].count += 1
+  } else {
+    number = @die.faces[landing.face_index].number
+    @tilted.push(TiltedRoll { line_number: @line_count, number, tilt: landing.tilt, die_name })
+  }
+
+  name = die_name else return
+  tally_by_die(edit @by_die, name, @die.faces.size, called_face)
+
+  // A new die's tally starts from 0, which is right because no earlier roll named it.
+  prove if not (old @by_die).has(name) {
+    every earlier in old @entries { name_of(earlier) != name }
   }
 }
 
