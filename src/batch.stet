@@ -50,26 +50,21 @@ pub fn judge(by_die: Map<Text, DieTally>, alpha: Alpha) -> List<JudgedDie> {
     }
   }
 
+  // No verdict is known until every die has been tested, since the cutoff depends on them all.
   outcomes = by_die.map((_, tally) => test_of(tally.counts))
-  p_values = outcomes.filter_map(outcome => outcome?.p_value)
-  cutoff = holm.cutoff(p_values, alpha)
-  judged = by_die.map((name, tally) => JudgedDie {
-    name,
-    tally,
-    verdict: verdict_of(test_of(tally.counts), cutoff),
+  cutoff = holm.cutoff(outcomes.filter_map(outcome => outcome?.p_value), alpha)
+  judged = List.filled_by(by_die.size, at => JudgedDie {
+    name: by_die.key_at(at),
+    tally: by_die.value_at(at),
+    verdict: verdict_of(outcomes[at], cutoff),
   })
 
-  prove judged.size == outcomes.size
-  prove every at, die in judged { identical(outcome_of(die.verdict), outcomes[at]) }
+  // The claims rank the result's p-values, so they need to know that the cutoff came from those.
   proof same_p_values(judged, outcomes)
-  prove identical(p_values_of(judged), p_values)
-  prove every p_value in p_values {
-    any other in p_values.sorted() { identical(other, p_value) }
-  }
-
   judged
 }
 
+// Dice that carry these outcomes have their p-values, and each one is somewhere in the ranking.
 proof fn same_p_values(dice: [JudgedDie], outcomes: [ChiSquareTest?]) {
   require dice.size == outcomes.size
   require every at, die in dice { identical(outcome_of(die.verdict), outcomes[at]) }
@@ -77,7 +72,7 @@ proof fn same_p_values(dice: [JudgedDie], outcomes: [ChiSquareTest?]) {
   claim identical(p_values_of(dice), outcomes.filter_map(outcome => outcome?.p_value))
   claim every die in dice {
     if outcome_of(die.verdict) is some(outcome) {
-      any p_value in p_values_of(dice) { identical(p_value, outcome.p_value) }
+      any p_value in p_values_of(dice).sorted() { identical(p_value, outcome.p_value) }
     }
   }
 
