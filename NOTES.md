@@ -41,7 +41,6 @@ These are the ones that neither SPEC.md nor README.md gives.
 ### The report
 - A face ties with the best one if their rounded tilts are within a billionth of a degree. A called roll goes to the first tied face that's within the limit. A listed roll has the least tilt, and names the first tied face. Calling a tie takes a limit of at least half the angle between two faces: 45 degrees for a d6, or about 20.9 for a d20.
 - A tilt is printed to three decimals, or in full if it would then seem to be within the limit.
-- With no called rolls there's no test, which isn't an error.
 - A p-value is printed to four significant digits, or as "below 1e-300".
 - The table of dice always has its heading, even with no rows.
 - If two faces of a failed die are equally far from their fair share, the one that's defined first is named.
